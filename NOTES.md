@@ -1,0 +1,12 @@
+# Notes
+
+## Open questions about the spec
+- **Can points of different fractions of a turn be compared?** The spec says that two points have the same stored form exactly when they're the same point. A stored form only has a meaning once the fraction is chosen, so this is taken to be about the points of one plane. Points of different planes are never `==`, and combining them panics.
+
+## Rules that must always hold
+1. Two paths end on `==` points exactly when they end at the same place.
+2. A full turn, made of any smaller rotations, gives back the coefficients that it started with.
+3. No coefficient is ever rounded or wrapped, however large it grows.
+4. Adding, multiplying, rotating and reflecting move a point to where geometry says.
+5. A point is never reported on the wrong side of a line, however close it is.
+6. A point is reported to be on a line exactly when it is.
