@@ -1,0 +1,114 @@
+// The relations among the directions of a turn that's divided into `order` equal parts.
+//
+// If z is the first direction after east, as a complex number, then direction k is z^k, and a sum
+// of steps is a polynomial in z. The cyclotomic polynomial is the smallest one that z makes 0. So
+// two sums end at the same place exactly when they leave the same remainder on division by it.
+
+import ./coefficient { Coefficient, zeros }
+
+// The number of equal parts in a turn. A point keeps it in 32 bits.
+pub type Order = Int where 1 <= it < 1 << 32
+
+pub type Relation {
+  pub readonly order: Order,
+
+  // How many directions are independent, which is the polynomial's degree.
+  pub readonly degree: Order,
+
+  // The order, or half of an even one, since each later direction is then an earlier one reversed.
+  span: Order,
+
+  // Direction `degree` as a sum of earlier ones. Most polynomials are sparse, so zeros are left
+  // out.
+  terms: List<Term>,
+}
+
+data Term { direction: Size, amount: Coefficient }
+
+pub fn Relation.new(order: Order) -> Relation {
+  polynomial = cyclotomic_polynomial(order)
+  degree = polynomial.size - 1
+  var terms = List<Term>()
+  for direction, amount in polynomial[..degree] {
+    if not amount.is_zero() {
+      terms.push(Term { direction, amount: Coefficient(0).sub(amount) })
+    }
+  }
+
+  Relation { order, degree, span: if order % 2 == 0 { order / 2 } else { order }, terms }
+}
+
+// Returns the direction from 0 to order - 1 that's `steps` counterclockwise from east.
+pub fn Relation.direction(self, steps: Int) -> Size {
+  claim result == steps.floor_mod(@order)
+
+  // Most callers are within one turn, and are spared a division.
+  if 0 <= steps < @order { steps } else { steps.floor_mod(@order) }
+}
+
+// Returns the stored form of the sum of each `amounts[i]` steps in the direction `direction_of(i)`.
+pub fn Relation.reduce(
+  self,
+  amounts: [Coefficient],
+  direction_of: fn(Size) -> Int,
+) -> List<Coefficient> {
+  var sums = zeros(@span)
+  for index, amount in amounts {
+    direction = @direction(direction_of(index))
+    if direction < @span {
+      sums[direction] = sums[direction].add(amount)
+    } else {
+      sums[direction - @span] = sums[direction - @span].sub(amount)
+    }
+  }
+
+  // This is long division, which replaces the last direction by earlier ones until none is left
+  // over.
+  while sums.size > @degree and sums.pop() is some(leading) {
+    if leading.is_zero() { continue }
+    shift = sums.size - @degree
+    for term in @terms {
+      sums[shift + term.direction].add_product(leading, term.amount)
+    }
+  }
+
+  sums
+}
+
+// Returns the polynomial's coefficients, with the constant first.
+//
+// It's the product of x^(order / d) - 1 for each d that's made of an even number of the order's
+// distinct primes, divided by the same for an odd number. Taken as power series, these can be
+// applied in any order, and nothing above the final degree has to be kept.
+fn cyclotomic_polynomial(order: Order) -> List<Coefficient> {
+  primes = distinct_primes(order)
+  var degree: Int = order, factors: List<(Int, Bool)> = [(order, true)]
+  for prime in primes {
+    degree = degree / prime * (prime - 1)
+    factors.append(factors.map(((power, multiplies)) => (power / prime, not multiplies)))
+  }
+
+  var series = zeros(degree + 1)
+  series[0] = Coefficient(1)
+  for (power, multiplies) in factors {
+    for pass in 0..=degree {
+      // Multiplying reads the earlier term as it was, and dividing reads it as it has become.
+      at = if multiplies { degree - pass } else { pass }
+      earlier = if at >= power { series[at - power] } else { Coefficient(0) }
+      series[at] = earlier.sub(series[at])
+    }
+  }
+
+  series
+}
+
+fn distinct_primes(number: Order) -> List<Int> {
+  var primes = List<Int>(), rest: Int = number
+  for candidate in 2..=number.isqrt() {
+    if rest % candidate == 0 { primes.push(candidate) }
+    while rest % candidate == 0 { rest /= candidate }
+  }
+
+  if rest > 1 { primes.push(rest) }
+  primes
+}
