@@ -6,6 +6,8 @@ import big { Integer }
 pub type Coefficient { digits: Digits }
   claim if @digits is :wide(number) { not fits_in_word(number.value.value()) }
 
+Coefficient is Equal
+
 type Digits = word(Int) | wide(Box<Integer>)
 
 spec fn fits_in_word(number: Int) -> Bool { -(1 << 63) <= number < 1 << 63 }

@@ -1,0 +1,73 @@
+// A slow, plain model of a point, which shares no code with the package. It keeps an amount for
+// every direction, and never reduces them.
+
+import big { Integer }
+
+pub data Walk { amounts: List<Integer> }
+
+pub fn Walk.new(order: Int) -> Walk {
+  Walk { amounts: List.filled_by(order, _ => Integer.from_int(0)) }
+}
+
+pub fn Walk.of(order: Int, amounts: [Integer]) -> Walk {
+  var walk = Walk(order)
+  for direction, amount in amounts { walk.step(direction, amount) }
+  walk
+}
+
+pub fn Walk.step(edit self, direction: Int, amount: Integer) {
+  at = direction.floor_mod(@amounts.size)
+  @amounts[at] = @amounts[at].add(amount)
+}
+
+pub fn Walk.plus(self, other: Walk) -> Walk { Walk.of(@amounts.size, @amounts + other.amounts) }
+pub fn Walk.minus(self, other: Walk) -> Walk { @plus(other.scaled(-1)) }
+
+pub fn Walk.scaled(self, factor: Int) -> Walk {
+  Walk { amounts: @amounts.map(amount => amount.mul_int(factor)) }
+}
+
+pub fn Walk.turned(self, steps: Int) -> Walk {
+  var walk = Walk(@amounts.size)
+  for direction, amount in @amounts {
+    walk.step(direction + steps.floor_mod(@amounts.size), amount)
+  }
+
+  walk
+}
+
+// A walk is closed exactly when it's a sum of regular polygons. Subtracting a walk's own turn by
+// 1/k of a circle cancels each polygon of k sides, and can't cancel a walk that isn't closed. So
+// this needs no cyclotomic polynomial.
+pub fn Walk.is_closed(self) -> Bool {
+  order = @amounts.size
+  var rest = copy self
+  for sides in 2..=order {
+    if order % sides == 0 { rest = rest.minus(rest.turned(order / sides)) }
+  }
+
+  rest.amounts.all(amount => amount.is_zero())
+}
+
+pub fn Walk.ends_with(self, other: Walk) -> Bool { @minus(other).is_closed() }
+
+// Small and large degrees, with primes, prime powers, and products of two and three primes.
+pub const orders = [7, 12, 1, 2, 3, 4, 5, 6, 8, 9, 10, 11, 14, 15, 16, 18, 20, 21, 24, 30, 36, 42]
+
+pub type OrderChoice = Int where 0 <= it < orders.size
+
+// Amounts near a power of two, to cross each size at which the stored form changes.
+pub data Amount { factor: i8, size: Magnitude, offset: i8 }
+
+pub table Magnitude | bits: Int {
+  small             | 0
+  medium            | 12
+  near_a_lane       | 26
+  half_a_word       | 31
+  near_a_word       | 62
+  wide              | 150
+}
+
+pub fn Amount.value(self) -> Integer { Integer.from_int(@factor).shl(@size.bits).add_int(@offset) }
+
+pub fn values(amounts: [Amount]) -> List<Integer> { amounts.map(amount => amount.value()) }
