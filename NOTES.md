@@ -1,7 +1,7 @@
 # Notes
 
 ## Open questions about the spec
-- **Can points of different fractions of a turn be compared?** The spec says that two points have the same stored form exactly when they're the same point. A stored form only has a meaning once the fraction is chosen, so this is taken to be about the points of one plane. Points of different planes are never `==`, and combining them panics.
+- **Can points of different fractions of a turn be compared?** The spec says that two points have the same stored form exactly when they're the same point. A stored form only has a meaning once the fraction is chosen, so this is taken to be about the points of one plane. Points of different planes are never `==`, and combining them panics. `lift` brings them into a common plane.
 
 ## Rules that must always hold
 1. Two paths end on `==` points exactly when they end at the same place.

@@ -11,7 +11,7 @@
 pub module
 
 import big { Integer }
-import ./coefficient { Coefficient }
+import ./coefficient { Coefficient, zeros }
 import ./point
 import ./relation { Relation }
 
@@ -44,6 +44,55 @@ pub fn Plane.point(self, amounts: [Int]) -> Point {
 // The same as `point`, for amounts of any size. It undoes `Point.coefficients`.
 pub fn Plane.big_point(self, amounts: [Integer]) -> Point {
   @sum(amounts.map(amount => Coefficient.from_big(amount)), direction => direction)
+}
+
+// Multiplies two points as complex numbers, so their lengths multiply and their angles add. This is
+// how to enlarge a tiling by an irrational factor, such as the golden ratio.
+pub fn Plane.mul(self, a: Point, b: Point) -> Point {
+  require a.order == @order(), b.order == @order()
+
+  right = b.listed()
+  var product = zeros(2 * @degree() - 1)
+  for i, x in a.listed() {
+    if x.is_zero() { continue }
+    for j, y in right { product[i + j].add_product(x, y) }
+  }
+
+  @sum(product, direction => direction)
+}
+
+// Turns a point counterclockwise around the origin, by `steps / order` of a full turn.
+pub fn Plane.rotate(self, point: Point, steps: Int) -> Point {
+  require point.order == @order()
+
+  turn = @relation.direction(steps)
+  @sum(point.listed(), direction => turn + direction)
+}
+
+pub fn Plane.rotate_about(self, center: Point, point: Point, steps: Int) -> Point {
+  @rotate(point.sub(center), steps).add(center)
+}
+
+// Reflects a point in a line through the origin. Mirrors can lie between two directions, so the
+// line's angle is counted in half steps: 0 is the x axis, and 2 * k runs along direction k.
+pub fn Plane.reflect(self, point: Point, half_steps: Int) -> Point {
+  require point.order == @order()
+
+  turn = @relation.direction(half_steps)
+  @sum(point.listed(), direction => turn - direction)
+}
+
+pub fn Plane.reflect_about(self, center: Point, point: Point, half_steps: Int) -> Point {
+  @reflect(point.sub(center), half_steps).add(center)
+}
+
+// Returns the same place as a point of this plane, given a point of a plane whose order divides
+// this one's. So sevenths and twelfths can be compared in a plane of order 84. Returns none for a
+// point of any other plane.
+pub fn Plane.lift(self, point: Point) -> Point? {
+  if @order() % point.order != 0 { return none }
+  stride = @order() / point.order
+  @sum(point.listed(), direction => direction * stride)
 }
 
 fn Plane.sum(self, amounts: [Coefficient], direction_of: fn(Size) -> Int) -> Point {

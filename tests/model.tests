@@ -36,6 +36,22 @@ pub fn Walk.turned(self, steps: Int) -> Walk {
   walk
 }
 
+// Reflects in the x axis.
+pub fn Walk.mirrored(self) -> Walk {
+  var walk = Walk(@amounts.size)
+  for direction, amount in @amounts { walk.step(-direction, amount) }
+  walk
+}
+
+pub fn Walk.times(self, other: Walk) -> Walk {
+  var walk = Walk(@amounts.size)
+  for i, a in @amounts {
+    for j, b in other.amounts { walk.step(i + j, a.mul(b)) }
+  }
+
+  walk
+}
+
 // A walk is closed exactly when it's a sum of regular polygons. Subtracting a walk's own turn by
 // 1/k of a circle cancels each polygon of k sides, and can't cancel a walk that isn't closed. So
 // this needs no cyclotomic polynomial.

@@ -1,0 +1,104 @@
+import big { Integer }
+import cyclotomic { Plane }
+import sim
+import tasks
+import ./model { Amount, OrderChoice, Walk, orders, values }
+import ./paths { is_end_of }
+
+test "products, rotations and reflections agree with the model" (
+  choice: OrderChoice,
+  first: List<Amount>,
+  second: List<Amount>,
+  steps: Int,
+) {
+  order = orders[choice]
+  plane = Plane(order)
+  (a, b) = (plane.big_point(values(first)), plane.big_point(values(second)))
+  (walk_a, walk_b) = (Walk.of(order, values(first)), Walk.of(order, values(second)))
+  expect is_end_of(plane, plane.mul(a, b), walk_a.times(walk_b))
+  expect is_end_of(plane, plane.rotate(a, steps), walk_a.turned(steps))
+  expect is_end_of(plane, plane.reflect(a, steps), walk_a.mirrored().turned(steps))
+}
+
+test "a full turn of single steps restores the coefficients" (
+  choice: OrderChoice,
+  path: List<Amount>,
+) {
+  plane = Plane(orders[choice])
+  start = plane.big_point(values(path))
+  var point = copy start
+  for step in 1..=plane.order() {
+    point = plane.rotate(point, 1)
+    expect (point == start) == (step == plane.order() or start.is_origin())
+  }
+
+  expect point.coefficients() == start.coefficients()
+}
+
+test "so does a full turn of uneven rotations" (
+  choice: OrderChoice,
+  path: List<Amount>,
+  turns: List<i8>,
+) {
+  plane = Plane(orders[choice])
+  start = plane.big_point(values(path))
+  var point = copy start, remaining = plane.order()
+  for steps in turns {
+    point = plane.rotate(point, steps)
+    remaining -= steps
+  }
+
+  expect plane.rotate(point, remaining) == start
+}
+
+test "so does a full turn where the polynomial has larger coefficients" {
+  plane = Plane(each(105, 360, 385))
+  start = plane.point([Int.max_value(), -3, 0, Int.min_value(), 5])
+  var point = copy start
+  for _ in 0..plane.order() { point = plane.rotate(point, 1) }
+  expect point == start
+}
+
+test "twelfths turn and reflect as a clock face does" {
+  plane = Plane(12)
+  (east, north) = (plane.unit(0), plane.unit(3))
+  expect plane.rotate(east, 3) == north
+  expect plane.reflect(north, 0) == north.scale(-1)
+  expect plane.reflect(east, 3) == north
+  expect plane.reflect(plane.unit(5), 10) == plane.unit(5)
+  expect plane.rotate_about(east, plane.origin(), -3) == east.add(north)
+  expect plane.reflect_about(east, north, 6) == east.scale(2).add(north)
+}
+
+test "powers of the golden ratio are made of Fibonacci numbers, far beyond a word" {
+  plane = Plane(each(5, 10, 55))
+  fifth = plane.order() / 5
+  one = plane.unit(0)
+  golden = one.add(plane.unit(fifth)).add(plane.unit(-fifth))
+  var power = copy golden, previous = Integer.from_int(0), current = Integer.from_int(1)
+  for _ in 0..200 {
+    expect power == plane.mul(golden, plane.big_point([current])).add(plane.big_point([previous]))
+    power = plane.mul(power, golden)
+    (previous, current) = (current, current.add(previous))
+  }
+
+  for _ in 0..=200 { power = plane.mul(power, golden.sub(one)) }
+  expect power == one
+}
+
+test "sevenths and twelfths meet in a plane that has both" {
+  (sevenths, twelfths, both) = (Plane(7), Plane(12), Plane(84))
+  expect both.lift(sevenths.unit(6)) == both.unit(72)
+  expect both.lift(twelfths.unit(11)) == both.unit(77)
+  expect both.lift(sevenths.point([3])) == both.lift(twelfths.point([3]))
+  expect twelfths.lift(sevenths.unit(1)) is none
+}
+
+test "a plane refuses another plane's point" {
+  sim.allow_panics(4)
+  (plane, stranger) = (Plane(12), Plane(5).unit(1))
+  expect tasks.isolated(() => plane.mul(plane.unit(1), stranger)) fails _
+  expect tasks.isolated(() => plane.mul(stranger, plane.unit(1))) fails _
+  expect tasks.isolated(() => plane.rotate(stranger, 1)) fails _
+  expect tasks.isolated(() => plane.reflect(stranger, 1)) fails _
+}
