@@ -1,0 +1,135 @@
+// Cosines and sines of a plane's directions, in fixed point, to any precision.
+//
+// Newton's method proposes the first direction, as a root of z^order = 1. Nothing rests on how well
+// it converges. The proposal's error is measured afterward, and carried through each product.
+
+import big { Integer }
+import math { tau }
+import ./relation { Order }
+
+// Each entry is within 1 of the true value times 2^bits.
+pub type Table {
+  pub readonly bits: Size,
+  pub readonly cosines: List<Integer>,
+  pub readonly sines: List<Integer>,
+}
+
+// The complex numbers within `radius` of x + iy. All three are scaled by 2^bits.
+data Disc { bits: Size, x: Integer, y: Integer, radius: Integer }
+
+// The precision at which floats give the first guess.
+const float_bits = 48
+
+// A root that's about this near the first guess is the right one, since even the largest order's
+// roots are 2^-30 apart.
+const same_root_bits = 40
+
+// Makes the table for the first `count` directions.
+pub fn Table.new(order: Order, count: Size, bits: Size) -> Table {
+  require count <= order
+
+  // The radius grows more slowly than order^3, and these bits keep it below the last place.
+  spare = float_bits + 3 * order.bit_width()
+  first = first_direction(order, bits + spare)
+  half = Integer.from_int(1).shl(spare - 1)
+  var table = Table { bits, cosines: [], sines: [] }, direction = Disc.one(first.bits)
+  for _ in 0..count {
+    if direction.radius.compare(half) > 0 { panic("a cosine's error outgrew its spare bits") }
+    table.cosines.push(direction.x.add(half).shr(spare))
+    table.sines.push(direction.y.add(half).shr(spare))
+    direction = direction.mul(first)
+  }
+
+  table
+}
+
+// Returns a disc that holds the first direction after east.
+fn first_direction(order: Order, bits: Size) -> Disc {
+  require bits >= float_bits
+
+  // If z^order = 1 + e, and |e| <= 1/2, then z is some root of unity times (1 + e)^(1 / order), and
+  // so is within |e| of that root.
+  guess = proposal(order, bits)
+  radius = guess.pow(order).farthest_from(Disc.one(bits))
+  disc = Disc { ..guess, radius }
+  drift = disc.farthest_from(float_guess(order).extended_to(bits))
+  if drift.magnitude.bit_length() > bits - same_root_bits { panic("Newton's method lost its root") }
+  disc
+}
+
+// Returns a single number near the first direction. Each step of Newton's method doubles the
+// correct bits, less about as many as the order has.
+fn proposal(order: Order, bits: Size) -> Disc {
+  if bits <= float_bits { return float_guess(order) }
+  z = proposal(order, max((bits + order.bit_width()) / 2 + 4, float_bits)).extended_to(bits)
+
+  // The step is z - z (z^order - 1) / order, taking the z^order in the slope to be 1.
+  overshoot = z.mul(z.pow(order))
+  x = z.x.sub(divided(overshoot.x.sub(z.x), order))
+  y = z.y.sub(divided(overshoot.y.sub(z.y), order))
+  Disc.at(bits, x, y)
+}
+
+fn float_guess(order: Order) -> Disc {
+  angle = tau / F64(order)
+  Disc.at(float_bits, from_float(angle.cos()), from_float(angle.sin()))
+}
+
+fn from_float(value: F64) -> Integer {
+  Integer.from_float(value * F64(1 << float_bits)) else panic("a cosine is finite")
+}
+
+fn divided(number: Integer, order: Order) -> Integer {
+  number.div_rounded(Integer.from_int(order), :half_even) else panic("an order isn't 0")
+}
+
+fn Disc.at(bits: Size, take x: Integer, take y: Integer) -> Disc {
+  Disc { bits, x, y, radius: Integer.from_int(0) }
+}
+
+fn Disc.one(bits: Size) -> Disc {
+  Disc.at(bits, Integer.from_int(1).shl(bits), Integer.from_int(0))
+}
+
+fn Disc.extended_to(self, bits: Size) -> Disc {
+  require bits >= @bits
+
+  more = bits - @bits
+  Disc { bits, x: @x.shl(more), y: @y.shl(more), radius: @radius.shl(more) }
+}
+
+// Returns a bound on the distance between any number in this disc and any in the other.
+fn Disc.farthest_from(self, other: Disc) -> Integer {
+  require @bits == other.bits
+
+  length_bound(@x.sub(other.x), @y.sub(other.y)).add(@radius).add(other.radius)
+}
+
+// Returns a disc that holds the product of any number in this disc and any in the other.
+fn Disc.mul(self, other: Disc) -> Disc {
+  require @bits == other.bits
+
+  spread = length_bound(@x, @y)
+    .add(@radius)
+    .mul(other.radius)
+    .add(length_bound(other.x, other.y).mul(@radius))
+
+  Disc {
+    bits: @bits,
+    x: @x.mul(other.x).sub(@y.mul(other.y)).shr(@bits),
+    y: @x.mul(other.y).add(@y.mul(other.x)).shr(@bits),
+    radius: spread.shr(@bits).add_int(3),  // Each of the three shifts loses less than 1.
+  }
+}
+
+fn Disc.pow(self, exponent: Order) -> Disc {
+  var power = copy self
+  for bit in reverse 0..exponent.bit_width() - 1 {
+    power = power.mul(power)
+    if (exponent >> bit) & 1 == 1 { power = power.mul(self) }
+  }
+
+  power
+}
+
+fn length_bound(x: Integer, y: Integer) -> Integer { x.abs().add(y.abs()) }
