@@ -10,8 +10,12 @@
 
 pub module
 
+part geometry
+
 import big { Integer }
 import ./coefficient { Coefficient, zeros }
+import ./cosines { Table }
+import ./estimate { Estimate }
 import ./point
 import ./relation { Relation }
 
@@ -20,9 +24,16 @@ pub type Point = point.Point
 
 // The points that can be reached by unit steps in `order` evenly spaced directions. Make one and
 // keep it, since it holds tables. It never changes, so threads can share it.
-pub type Plane { relation: Relation }
+pub type Plane { relation: Relation, table: Table }
 
-pub fn Plane.new(order: Order) -> Plane { Plane { relation: Relation(order) } }
+// The precision of the cosines that a plane keeps. Finer ones are made for the call that needs
+// them.
+const kept_bits = 256
+
+pub fn Plane.new(order: Order) -> Plane {
+  relations = Relation(order)
+  Plane { relation: relations, table: Table(order, relations.degree, kept_bits) }
+}
 
 // Returns how many directions make a full turn.
 pub fn Plane.order(self) -> Int { @relation.order }

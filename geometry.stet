@@ -1,0 +1,50 @@
+// Where points lie. Zero is always recognized from the coefficients, and cosines are only asked
+// about a number that's known not to be zero, so refining them always ends.
+
+part of cyclotomic
+
+pub type Side = left | collinear | right
+
+// Returns which side `point` is on, for someone at `from` who faces `to`. If those two are the
+// same, every point is collinear with them.
+pub fn Plane.side(self, from: Point, to: Point, point: Point) -> Side {
+  require from.order == @order(), to.order == @order(), point.order == @order()
+
+  // Multiplying by the line's mirror image turns the line to face east, so its left is then up.
+  (along, toward) = (to.sub(from), point.sub(from))
+  turned = @mul(@reflect(along, 0), toward)
+  (height, _) = @coordinate(turned, :y, good_bits: 0) else return :collinear
+  if height.sign() > 0 { :left } else { :right }
+}
+
+type Axis = x | y
+
+// Returns a coordinate in fixed point, and how many of its bits are fraction, or none if it's
+// exactly
+// 0. Its relative error is under 2^-good_bits.
+fn Plane.coordinate(self, point: Point, axis: Axis, good_bits: Size) -> (Integer, Size)? {
+  mirrored = @reflect(point, 0)
+  is_zero = match axis {
+    :x => point.add(mirrored).is_origin()
+    :y => point == mirrored
+  }
+
+  if is_zero { return none }
+
+  amounts = point.listed()
+  var bits = @table.bits, guess = estimate_along(axis, amounts, @table)
+  while not guess.is_good_to(good_bits) {
+    // Cosines with fewer bits than the amounts have would seldom settle it.
+    bits = 2 * max(bits, guess.error.magnitude.bit_length())
+    guess = estimate_along(axis, amounts, Table(@relation.order, amounts.size, bits))
+  }
+
+  (guess.value, bits)
+}
+
+fn estimate_along(axis: Axis, amounts: [Coefficient], table: Table) -> Estimate {
+  match axis {
+    :x => Estimate.of(amounts, table.cosines)
+    :y => Estimate.of(amounts, table.sines)
+  }
+}

@@ -1,0 +1,111 @@
+import big { Integer }
+import cyclotomic { Plane, Point, Side }
+import sim
+import tasks
+import ./model { Amount, OrderChoice, Walk, orders, values }
+import ./series { cos_sin }
+
+test "left is counterclockwise" {
+  plane = Plane(12)
+  (origin, east) = (plane.origin(), plane.unit(0))
+  for direction in 0..12 {
+    expected: Side = if direction % 6 == 0 {
+      :collinear
+    } else if direction < 6 {
+      :left
+    } else {
+      :right
+    }
+
+    expect plane.side(origin, east, plane.unit(direction)) == expected
+  }
+
+  expect plane.side(east, east, plane.unit(1)) == :collinear
+}
+
+test "a line through points of different paths is recognized" {
+  // The sine of a twelfth is exactly a half.
+  plane = Plane(12)
+  north = plane.unit(3)
+  expect plane.side(north, north.add(plane.unit(0)), plane.unit(1).scale(2)) == :collinear
+}
+
+// The model's answer, from series that are taken far enough for the sizes in these tests.
+fn side_by_model(from: Walk, to: Walk, point: Walk) -> Side {
+  turned = to.minus(from).mirrored().times(point.minus(from))
+  if turned.ends_with(turned.mirrored()) { return :collinear }
+  var height = Integer.from_int(0), error = Integer.from_int(0)
+  for direction, amount in turned.amounts {
+    height = height.add(amount.mul(cos_sin(direction, turned.amounts.size, 512).1))
+    error = error.add(amount.abs())
+  }
+
+  if height.abs().compare(error) <= 0 { panic("the model needs more bits") }
+  if height.sign() > 0 { :left } else { :right }
+}
+
+test "sides agree with the model" (
+  choice: OrderChoice,
+  a: List<Amount>,
+  b: List<Amount>,
+  c: List<Amount>,
+) {
+  order = orders[choice]
+  plane = Plane(order)
+  [from, to, point] = [a, b, c].map(path => Walk.of(order, values(path))) else panic("three walks")
+  expect plane.side(end(plane, from), end(plane, to), end(plane, point))
+    == side_by_model(from, to, point)
+}
+
+fn end(plane: Plane, walk: Walk) -> Point { plane.big_point(walk.amounts) }
+
+test "a point that's built on a line is collinear, however irrational its place" (
+  choice: OrderChoice,
+  a: List<Amount>,
+  b: List<Amount>,
+  c: List<Amount>,
+) {
+  plane = Plane(orders[choice])
+  (from, along) = (plane.big_point(values(a)), plane.big_point(values(b)))
+  half = plane.big_point(values(c))
+  real = half.add(plane.reflect(half, 0))
+  expect plane.side(from, from.add(along), from.add(plane.mul(along, real))) == :collinear
+}
+
+// Returns 2 cos(1 / order of a turn) - 2, which is between -1 and 0 from order 7 on. Its powers are
+// tiny points with huge coefficients, whose signs are known without any cosine.
+pub fn small_negative(plane: Plane) -> Point {
+  plane.unit(1).add(plane.unit(-1)).sub(plane.point([2]))
+}
+
+test "a point a hair from a line is on the right side of it, however fine the hair" {
+  plane = Plane(each(7, 8, 11, 12, 30))
+  (from, along) = (plane.point([3, -1, 2]), plane.point([1, 2, 0, -1]))
+  to = from.add(along)
+  on_line = from.add(plane.mul(along, small_negative(plane)).scale(5))
+  var hair = plane.rotate(along, 1)
+  for power in 0..200 {
+    (near, far): (Side, Side) = if power % 2 == 0 { (:left, :right) } else { (:right, :left) }
+    expect plane.side(from, to, on_line.add(hair)) == near
+    expect plane.side(from, to, on_line.sub(hair)) == far
+    expect plane.side(to, from, on_line.add(hair)) == far
+    expect plane.side(on_line, on_line.add(hair), to) == far
+    expect plane.side(on_line, on_line.add(hair), on_line.sub(hair)) == :collinear
+    hair = plane.mul(hair, small_negative(plane))
+  }
+}
+
+test "so is one whose coefficients have thousands of bits" {
+  plane = Plane(7)
+  var tiny = small_negative(plane)
+  for _ in 0..11 { tiny = plane.mul(tiny, tiny) }
+  expect tiny.coefficients().any(amount => amount.magnitude.bit_length() > 3000)
+  expect plane.side(plane.origin(), plane.unit(0), plane.rotate(tiny, 1)) == :left
+  expect plane.side(plane.origin(), plane.unit(0), plane.rotate(tiny, 4)) == :right
+}
+
+test "a side can't be asked of another plane's points" {
+  sim.allow_panics(1)
+  other = Plane(5)
+  expect tasks.isolated(() => Plane(12).side(other.origin(), other.unit(0), other.unit(1))) fails _
+}
