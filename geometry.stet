@@ -17,6 +17,24 @@ pub fn Plane.side(self, from: Point, to: Point, point: Point) -> Side {
   if height.sign() > 0 { :left } else { :right }
 }
 
+pub data Position { x: F64, y: F64 }
+
+// Returns a point's coordinates, for drawing. Each is one of the two floats next to the true value,
+// however much the coefficients cancel, and a whole number that a float can hold is exact. Returns
+// none if either is too large for a float.
+pub fn Plane.position(self, point: Point) -> Position? {
+  require point.order == @order()
+
+  Position { x: try @float_coordinate(point, :x), y: try @float_coordinate(point, :y) }
+}
+
+fn Plane.float_coordinate(self, point: Point, axis: Axis) -> F64? {
+  // A float has 53 bits, so with 55 good ones the estimate can't round past a neighbor of the
+  // truth.
+  (value, bits) = @coordinate(point, axis, good_bits: 55) else return 0.0
+  value.divide_to_float(Integer.from_int(1).shl(bits))
+}
+
 type Axis = x | y
 
 // Returns a coordinate in fixed point, and how many of its bits are fraction, or none if it's
