@@ -13,9 +13,11 @@ pub module
 part geometry
 
 import big { Integer }
+import hint
 import ./coefficient { Coefficient, zeros }
 import ./cosines { Table }
 import ./estimate { Estimate }
+import ./packed { Directions }
 import ./point
 import ./relation { Relation }
 
@@ -24,7 +26,7 @@ pub type Point = point.Point
 
 // The points that can be reached by unit steps in `order` evenly spaced directions. Make one and
 // keep it, since it holds tables. It never changes, so threads can share it.
-pub type Plane { relation: Relation, table: Table }
+pub type Plane { relation: Relation, table: Table, directions: Directions? }
 
 // The precision of the cosines that a plane keeps. Finer ones are made for the call that needs
 // them.
@@ -32,7 +34,9 @@ const kept_bits = 256
 
 pub fn Plane.new(order: Order) -> Plane {
   relations = Relation(order)
-  Plane { relation: relations, table: Table(order, relations.degree, kept_bits) }
+  table = Table(order, relations.degree, kept_bits)
+  directions = Directions.of(relations)
+  Plane { relation: relations, table, directions }
 }
 
 // Returns how many directions make a full turn.
@@ -62,14 +66,22 @@ pub fn Plane.big_point(self, amounts: [Integer]) -> Point {
 pub fn Plane.mul(self, a: Point, b: Point) -> Point {
   require a.order == @order(), b.order == @order()
 
-  right = b.listed()
-  var product = zeros(2 * @degree() - 1)
-  for i, x in a.listed() {
-    if x.is_zero() { continue }
-    for j, y in right { product[i + j].add_product(x, y) }
+  if @directions is some(directions) and a.lanes() is some(x) and b.lanes() is some(y) {
+    return a.with_words(directions.mul(x, y))
   }
 
+  product = a.with_amounts(x => b.with_amounts(y => polynomial_product(x, y)))
   @sum(product, direction => direction)
+}
+
+fn polynomial_product(a: [Coefficient], b: [Coefficient]) -> List<Coefficient> {
+  var product = zeros(a.size + b.size - 1)
+  for i, x in a {
+    if x.is_zero() { continue }
+    for j, y in b { product[i + j].add_product(x, y) }
+  }
+
+  product
 }
 
 // Turns a point counterclockwise around the origin, by `steps / order` of a full turn.
@@ -77,7 +89,11 @@ pub fn Plane.rotate(self, point: Point, steps: Int) -> Point {
   require point.order == @order()
 
   turn = @relation.direction(steps)
-  @sum(point.listed(), direction => turn + direction)
+  if @directions is some(directions) and point.lanes() is some(lanes) {
+    return point.with_words(directions.rotate(lanes, turn))
+  }
+
+  @redirect(point, direction => turn + direction)
 }
 
 pub fn Plane.rotate_about(self, center: Point, point: Point, steps: Int) -> Point {
@@ -90,7 +106,11 @@ pub fn Plane.reflect(self, point: Point, half_steps: Int) -> Point {
   require point.order == @order()
 
   turn = @relation.direction(half_steps)
-  @sum(point.listed(), direction => turn - direction)
+  if @directions is some(directions) and point.lanes() is some(lanes) {
+    return point.with_words(directions.reflect(lanes, turn))
+  }
+
+  @redirect(point, direction => turn - direction)
 }
 
 pub fn Plane.reflect_about(self, center: Point, point: Point, half_steps: Int) -> Point {
@@ -103,7 +123,13 @@ pub fn Plane.reflect_about(self, center: Point, point: Point, half_steps: Int) -
 pub fn Plane.lift(self, point: Point) -> Point? {
   if @order() % point.order != 0 { return none }
   stride = @order() / point.order
-  @sum(point.listed(), direction => direction * stride)
+  @redirect(point, direction => direction * stride)
+}
+
+// Takes the same steps as the point does, with each in a new direction.
+fn Plane.redirect(self, point: Point, direction_of: fn(Size) -> Int) -> Point {
+  hint.no_inline()
+  point.with_amounts(amounts => @sum(amounts, direction_of))
 }
 
 fn Plane.sum(self, amounts: [Coefficient], direction_of: fn(Size) -> Int) -> Point {

@@ -49,20 +49,19 @@ fn Plane.coordinate(self, point: Point, axis: Axis, good_bits: Size) -> (Integer
 
   if is_zero { return none }
 
-  amounts = point.listed()
-  var bits = @table.bits, guess = estimate_along(axis, amounts, @table)
+  var bits = @table.bits, guess = estimate_along(axis, point, @table)
   while not guess.is_good_to(good_bits) {
     // Cosines with fewer bits than the amounts have would seldom settle it.
     bits = 2 * max(bits, guess.error.magnitude.bit_length())
-    guess = estimate_along(axis, amounts, Table(@relation.order, amounts.size, bits))
+    guess = estimate_along(axis, point, Table(@relation.order, @degree(), bits))
   }
 
   (guess.value, bits)
 }
 
-fn estimate_along(axis: Axis, amounts: [Coefficient], table: Table) -> Estimate {
-  match axis {
+fn estimate_along(axis: Axis, point: Point, table: Table) -> Estimate {
+  point.with_amounts(amounts => match axis {
     :x => Estimate.of(amounts, table.cosines)
     :y => Estimate.of(amounts, table.sines)
-  }
+  })
 }

@@ -1,7 +1,10 @@
 // How a point is stored, and the arithmetic that needs nothing from its plane.
 
+import arrays
 import big { Integer }
+import hint
 import ./coefficient { Coefficient }
+import ./packed { Lanes, lane_count }
 
 // The end of a path of steps from the origin, which also stands for the vector to there. Two points
 // of one plane are `==` exactly when they're the same place, so a Map or a Set can have them as
@@ -9,8 +12,12 @@ import ./coefficient { Coefficient }
 pub type Point {
   // How many directions its plane has. Combining points of different orders panics.
   pub readonly order: u32,
-  amounts: List<Coefficient>,
+  degree: u32,
+  form: Form,
 }
+
+// A point is packed whenever it can be, so that each place has only one form.
+type Form = packed(Lanes) | listed(List<Coefficient>)
 
 Point is Equal
 
@@ -20,33 +27,81 @@ pub Point is Shown {
 
 // The amounts have to be reduced already.
 internal fn Point.from_reduced(order: u32, take amounts: List<Coefficient>) -> Point {
-  Point { order, amounts }
+  degree = u32(amounts.size)
+  if packed.pack(amounts) is some(lanes) { return Point { order, degree, form: :packed(lanes) } }
+  Point { order, degree, form: :listed(amounts) }
 }
 
-internal fn Point.listed(self) -> List<Coefficient> { @amounts }
+// Returns a point of this one's plane, from the result of an operation on lanes.
+internal inline fn Point.with_words(self, words: [Int; lane_count]) -> Point {
+  if packed.narrow(words) is some(lanes) {
+    return Point { order: @order, degree: @degree, form: :packed(lanes) }
+  }
+
+  Point.from_reduced(@order, words[..@degree].map(word => Coefficient(word)))
+}
+
+internal inline fn Point.lanes(self) -> Lanes? {
+  if @form is :packed(lanes) { lanes } else { none }
+}
+
+// Lends the coefficients to `use` as a slice, whichever form they're in, and copies no wide ones.
+internal fn Point.with_amounts<R: Owned>(self, use: fn([Coefficient]) -> R) -> R {
+  match @form {
+    :packed(lanes) => use(arrays.map(lanes, lane => Coefficient(lane))[..@degree])
+    :listed(amounts) => use(amounts)
+  }
+}
 
 // Returns the stored amount of each of the plane's first `degree()` directions.
-pub fn Point.coefficients(self) -> List<Integer> { @amounts.map(amount => amount.to_big()) }
+pub fn Point.coefficients(self) -> List<Integer> {
+  @with_amounts(amounts => amounts.map(amount => amount.to_big()))
+}
 
-pub fn Point.is_origin(self) -> Bool { @amounts.all(amount => amount.is_zero()) }
+pub fn Point.is_origin(self) -> Bool {
+  match @form {
+    :packed(lanes) => lanes.all(lane => lane == 0)
+    :listed(amounts) => amounts.all(amount => amount.is_zero())
+  }
+}
 
 pub fn Point.add(self, other: Point) -> Point {
   require @order == other.order
 
-  Point.from_reduced(@order, List.filled_by(@amounts.size, i => @amounts[i].add(other.amounts[i])))
+  if @form is :packed(a) and other.form is :packed(b) {
+    return @with_words(arrays.filled_by(k => a[k] + b[k]))
+  }
+
+  @combine(other, (a, b) => a.add(b))
 }
 
 pub fn Point.sub(self, other: Point) -> Point {
   require @order == other.order
 
-  Point.from_reduced(@order, List.filled_by(@amounts.size, i => @amounts[i].sub(other.amounts[i])))
+  if @form is :packed(a) and other.form is :packed(b) {
+    return @with_words(arrays.filled_by(k => a[k] - b[k]))
+  }
+
+  @combine(other, (a, b) => a.sub(b))
+}
+
+fn Point.combine(self, other: Point, f: fn(Coefficient, Coefficient) -> Coefficient) -> Point {
+  hint.no_inline()
+  amounts = @with_amounts(a => other.with_amounts(b => List.filled_by(a.size, k => f(a[k], b[k]))))
+  Point.from_reduced(@order, amounts)
 }
 
 // Returns the point that's `factor` times as far from the origin, on the far side if it's negative.
 pub fn Point.scale(self, factor: Int) -> Point {
-  Point.from_reduced(@order, @amounts.map(amount => {
+  if @form is :packed(lanes) and i32.of(factor) is some(small) {
+    return @with_words(arrays.filled_by(k => Int(lanes[k]) * small))
+  }
+
+  products = @with_amounts(amounts => amounts.map(amount => {
     var product = Coefficient(0)
     product.add_product(amount, Coefficient(factor))
     product
   }))
+
+  Point.from_reduced(@order, products)
 }

@@ -1,0 +1,109 @@
+// Points of up to eight small coefficients, which fit in one vector register and need no heap. That
+// covers every order up to 10, and 12, 14, 15, 16, 18, 20, 24 and 30.
+
+import ./coefficient { Coefficient }
+import ./relation { Relation }
+
+pub const lane_count = 8
+
+// Eight lanes then add up within an i32, and 64 products of two within an Int.
+const lane_limit = 1 << 27
+
+pub type Lane = i32 where -lane_limit <= it <= lane_limit
+
+// The lanes past the plane's degree are 0.
+pub type Lanes = [Lane; lane_count]
+
+// Returns none if there are too many amounts, or one is too large.
+pub fn pack(amounts: [Coefficient]) -> Lanes? {
+  if amounts.size > lane_count { return none }
+  var words = [0; lane_count]
+  for k, amount in amounts { words[k] = try amount.to_int() }
+  narrow(words)
+}
+
+// Returns none if a word is too large.
+pub inline fn narrow(words: [Int; lane_count]) -> Lanes? {
+  var lanes: Lanes = [0; lane_count]
+  for k in 0..lane_count {
+    if not (-lane_limit <= words[k] <= lane_limit) { return none }
+    lanes[k] = i32(words[k])
+  }
+
+  lanes
+}
+
+// Below order 105, a direction's coefficients are never larger than this.
+type Unit = i32 where -1 <= it <= 1
+
+// The stored form of each direction of a plane. The rows go on past both ends of a turn, so that a
+// direction can be added to a lane's number without wrapping it.
+pub type Directions { degree: Size, rows: List<[Unit; lane_count]> }
+
+// Returns none if the plane's points have too many coefficients to pack.
+pub fn Directions.of(relation: Relation) -> Directions? {
+  if relation.degree > lane_count { return none }
+  rows = List.filled_by(relation.order + 3 * lane_count, row => {
+    amounts = relation.reduce([Coefficient(1)], _ => row - lane_count)
+    lanes = pack(amounts) else panic("a direction's coefficients are small")
+    var units: [Unit; lane_count] = [0; lane_count]
+    for k in 0..lane_count { units[k] = lanes[k] }
+    units
+  })
+
+  Directions { degree: relation.degree, rows }
+}
+
+// Moves each lane k to direction `turn + k`.
+pub simd fn Directions.rotate(self, lanes: Lanes, turn: Size) -> [Int; lane_count] {
+  rows = @rows[turn + lane_count..turn + 2 * lane_count]
+  var sums = [i32(0); lane_count]
+  for i in 0..lane_count {
+    for k in 0..lane_count { sums[k] += lanes[i] * rows[i][k] }
+  }
+
+  widen(sums)
+}
+
+// Moves each lane k to direction `turn - k`.
+pub simd fn Directions.reflect(self, lanes: Lanes, turn: Size) -> [Int; lane_count] {
+  rows = @rows[turn + 1..turn + 1 + lane_count]
+  var sums = [i32(0); lane_count]
+  for i in 0..lane_count {
+    for k in 0..lane_count { sums[k] += lanes[i] * rows[lane_count - 1 - i][k] }
+  }
+
+  widen(sums)
+}
+
+pub fn Directions.mul(self, a: Lanes, b: Lanes) -> [Int; lane_count] {
+  if @degree <= 4 {
+    @mul_first<4>(a, b)
+  } else if @degree <= 6 {
+    @mul_first<6>(a, b)
+  } else {
+    @mul_first<8>(a, b)
+  }
+}
+
+// Multiplies with loops that are unrolled for the first `n` lanes, given that the rest are 0.
+simd fn Directions.mul_first<n>(self, a: Lanes, b: Lanes) -> [Int; lane_count] {
+  rows = @rows[lane_count..3 * lane_count]
+  var sums = [0; lane_count]
+  for i in 0..n {
+    var turned = [i32(0); lane_count]
+    for j in 0..n {
+      for k in 0..lane_count { turned[k] += b[j] * rows[i + j][k] }
+    }
+
+    for k in 0..lane_count { sums[k] += Int(a[i]) * turned[k] }
+  }
+
+  sums
+}
+
+inline fn widen(sums: [i32; lane_count]) -> [Int; lane_count] {
+  var words = [0; lane_count]
+  for k in 0..lane_count { words[k] = sums[k] }
+  words
+}
