@@ -20,13 +20,14 @@ import ./estimate { Estimate }
 import ./packed { Directions }
 import ./point
 import ./relation { Relation }
+import ./rough { WordTable }
 
 pub type Order = relation.Order
 pub type Point = point.Point
 
 // The points that can be reached by unit steps in `order` evenly spaced directions. Make one and
 // keep it, since it holds tables. It never changes, so threads can share it.
-pub type Plane { relation: Relation, table: Table, directions: Directions? }
+pub type Plane { relation: Relation, table: Table, word_table: WordTable, directions: Directions? }
 
 // The precision of the cosines that a plane keeps. Finer ones are made for the call that needs
 // them.
@@ -35,8 +36,9 @@ const kept_bits = 256
 pub fn Plane.new(order: Order) -> Plane {
   relations = Relation(order)
   table = Table(order, relations.degree, kept_bits)
+  word_table = WordTable(order, relations.degree)
   directions = Directions.of(relations)
-  Plane { relation: relations, table, directions }
+  Plane { relation: relations, table, word_table, directions }
 }
 
 // Returns how many directions make a full turn.

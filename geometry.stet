@@ -10,11 +10,22 @@ pub type Side = left | collinear | right
 pub fn Plane.side(self, from: Point, to: Point, point: Point) -> Side {
   require from.order == @order(), to.order == @order(), point.order == @order()
 
-  // Multiplying by the line's mirror image turns the line to face east, so its left is then up.
   (along, toward) = (to.sub(from), point.sub(from))
+  if @locate(along) is some(a) and @locate(toward) is some(b) {
+    if rough.is_left_turn(a, b) is some(is_left) {
+      return if is_left { :left } else { :right }
+    }
+  }
+
+  // Multiplying by the line's mirror image turns the line to face east, so its left is then up.
   turned = @mul(@reflect(along, 0), toward)
   (height, _) = @coordinate(turned, :y, good_bits: 0) else return :collinear
   if height.sign() > 0 { :left } else { :right }
+}
+
+inline fn Plane.locate(self, point: Point) -> rough.Vector? {
+  if point.lanes() is some(lanes) { return @word_table.locate_lanes(lanes) }
+  point.with_amounts(amounts => @word_table.locate(amounts))
 }
 
 pub data Position { x: F64, y: F64 }

@@ -2,6 +2,7 @@ import big { Integer }
 import cyclotomic { Plane, Point, Side }
 import sim
 import tasks
+import ./limits { extreme, packed_orders, sizes }
 import ./model { Amount, OrderChoice, Walk, orders, values }
 import ./series { cos_sin }
 
@@ -58,6 +59,15 @@ test "sides agree with the model" (
 }
 
 fn end(plane: Plane, walk: Walk) -> Point { plane.big_point(walk.amounts) }
+
+test "sides agree with the model where every coefficient is at a limit" {
+  plane = Plane(each(packed_orders))
+  for size in sizes {
+    (from, to, point) = (Walk(plane.order()), extreme(plane, size, 0), extreme(plane, size, 0x55))
+    expect plane.side(end(plane, from), end(plane, to), end(plane, point))
+      == side_by_model(from, to, point)
+  }
+}
 
 test "a point that's built on a line is collinear, however irrational its place" (
   choice: OrderChoice,
