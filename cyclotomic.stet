@@ -50,7 +50,10 @@ pub fn Plane.degree(self) -> Int { @relation.degree }
 pub fn Plane.origin(self) -> Point { @point([]) }
 
 // Returns the point that's one step from the origin in this direction.
-pub fn Plane.unit(self, direction: Int) -> Point { @sum([Coefficient(1)], _ => direction) }
+pub fn Plane.unit(self, direction: Int) -> Point {
+  directions = @directions else return @sum([Coefficient(1)], _ => direction)
+  Point.from_lanes(u32(@order()), u32(@degree()), directions.unit(@relation.direction(direction)))
+}
 
 // Returns the point that's reached by `amounts[k]` steps in each direction k. There can be any
 // number of amounts, and a negative one steps backward.

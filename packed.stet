@@ -54,6 +54,12 @@ pub fn Directions.of(relation: Relation) -> Directions? {
   Directions { degree: relation.degree, rows }
 }
 
+pub fn Directions.unit(self, direction: Size) -> Lanes {
+  var lanes: Lanes = [0; lane_count]
+  for k, amount in @rows[direction + lane_count] { lanes[k] = amount }
+  lanes
+}
+
 // Moves each lane k to direction `turn + k`.
 pub simd fn Directions.rotate(self, lanes: Lanes, turn: Size) -> [Int; lane_count] {
   rows = @rows[turn + lane_count..turn + 2 * lane_count]

@@ -28,16 +28,18 @@ pub Point is Shown {
 // The amounts have to be reduced already.
 internal fn Point.from_reduced(order: u32, take amounts: List<Coefficient>) -> Point {
   degree = u32(amounts.size)
-  if packed.pack(amounts) is some(lanes) { return Point { order, degree, form: :packed(lanes) } }
+  if packed.pack(amounts) is some(lanes) { return Point.from_lanes(order, degree, lanes) }
   Point { order, degree, form: :listed(amounts) }
+}
+
+// The lanes have to be reduced already.
+internal fn Point.from_lanes(order: u32, degree: u32, lanes: Lanes) -> Point {
+  Point { order, degree, form: :packed(lanes) }
 }
 
 // Returns a point of this one's plane, from the result of an operation on lanes.
 internal inline fn Point.with_words(self, words: [Int; lane_count]) -> Point {
-  if packed.narrow(words) is some(lanes) {
-    return Point { order: @order, degree: @degree, form: :packed(lanes) }
-  }
-
+  if packed.narrow(words) is some(lanes) { return Point.from_lanes(@order, @degree, lanes) }
   Point.from_reduced(@order, words[..@degree].map(word => Coefficient(word)))
 }
 

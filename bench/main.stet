@@ -23,6 +23,7 @@ fn main() {
     var rng = random.new(1)
     samples = timing.inputs(List.filled_by(256, _ => sample(plane, edit rng, reach)))
     report = timing.run(timing.Options { time_per_case: 100ms }, (edit bench) => {
+      bench.time("unit", samples, s => plane.unit(s.steps))
       bench.time("add", samples, s => s.a.add(s.b))
       bench.time("rotate", samples, s => plane.rotate(s.a, s.steps))
       bench.time("reflect", samples, s => plane.reflect(s.a, s.steps))

@@ -26,6 +26,7 @@ test "points are stored as amounts of the first directions" {
 test "any Int is a direction" (choice: OrderChoice, direction: Int) {
   plane = Plane(orders[choice])
   expect plane.unit(direction) == plane.unit(direction.floor_mod(plane.order()))
+  expect is_end_of(plane, plane.unit(direction), unit_walk(plane.order(), direction))
 }
 
 // Counts the different ends of all the paths that have up to `length` steps.
