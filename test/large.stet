@@ -1,0 +1,52 @@
+// Runs the package on far larger orders, coefficients and paths than a tiling usually has.
+
+import cyclotomic { Plane, Point }
+
+fn check(holds: Bool, rule: Str) {
+  if not holds { panic("broken: {rule}") }
+}
+
+fn timed(label: Str, work: fn()) {
+  start = Clock.monotonic()
+  work()
+  Console.print("{label}: {Clock.monotonic() - start}")
+}
+
+// Returns 2 cos(1 / order of a turn) - 2, squared this many times. It's tiny, and it's positive.
+fn tiny(plane: Plane, squarings: Int) -> Point {
+  var number = plane.unit(1).add(plane.unit(-1)).sub(plane.point([2]))
+  for _ in 0..squarings { number = plane.mul(number, number) }
+  number
+}
+
+fn near_a_line(order: Int, squarings: Int) {
+  plane = Plane(order)
+  (from, along) = (plane.point([3, -1, 2]), plane.unit(-2))
+  (to, hair) = (from.add(along), plane.mul(along, tiny(plane, squarings)))
+  check(plane.side(from, to, to.add(plane.rotate(hair, 1))) == :left, "a hair to the left")
+  check(plane.side(from, to, to.add(plane.rotate(hair, -1))) == :right, "a hair to the right")
+  check(plane.side(from, to, to.add(hair)) == :collinear, "a hair along the line")
+
+  third = order / 3
+  turned = plane.rotate(plane.rotate(plane.rotate(hair, third), third), order - 2 * third)
+  check(turned == hair, "a full turn")
+}
+
+// Walks a path that's repeated with a turn, which has to close after a full one.
+fn long_path(order: Int, repeats: Int) {
+  plane = Plane(order)
+  var place = plane.origin()
+  for turn in 0..order {
+    for step in 0..repeats { place = place.add(plane.unit(turn + step * step % 5)) }
+    check(place.is_origin() == (turn == order - 1), "a path closes at its end")
+  }
+}
+
+fn main() {
+  timed("7 million steps by sevenths", () => long_path(7, 1_000_000))
+  timed("12 million steps by twelfths", () => long_path(12, 1_000_000))
+  timed("coefficients of 30,000 bits", () => near_a_line(7, 14))
+  timed("order 360", () => near_a_line(360, 7))
+  timed("order 2,310", () => near_a_line(2310, 3))
+  timed("order 10,007", () => near_a_line(10_007, 3))
+}
