@@ -60,7 +60,11 @@ fn first_direction(order: Order, bits: Size) -> Disc {
 // Returns a single number near the first direction. Each step of Newton's method doubles the
 // correct bits, less about as many as the order has.
 fn proposal(order: Order, bits: Size) -> Disc {
+  decreases bits
+
   if bits <= float_bits { return float_guess(order) }
+
+  // allow(deep-input): each level about halves the bits.
   z = proposal(order, max((bits + order.bit_width()) / 2 + 4, float_bits)).extended_to(bits)
 
   // The step is z - z (z^order - 1) / order, taking the z^order in the slope to be 1.

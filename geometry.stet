@@ -40,17 +40,15 @@ pub fn Plane.position(self, point: Point) -> Position? {
 }
 
 fn Plane.float_coordinate(self, point: Point, axis: Axis) -> F64? {
-  // A float has 53 bits, so with 55 good ones the estimate can't round past a neighbor of the
-  // truth.
+  // A float has 53 bits, so an estimate with 55 good ones rounds to a neighbor of the truth.
   (value, bits) = @coordinate(point, axis, good_bits: 55) else return 0.0
   value.divide_to_float(Integer.from_int(1).shl(bits))
 }
 
 type Axis = x | y
 
-// Returns a coordinate in fixed point, and how many of its bits are fraction, or none if it's
-// exactly
-// 0. Its relative error is under 2^-good_bits.
+// Returns a coordinate in fixed point and how many of its bits are fraction, or none if it's zero.
+// Its relative error is under 2^-good_bits.
 fn Plane.coordinate(self, point: Point, axis: Axis, good_bits: Size) -> (Integer, Size)? {
   mirrored = @reflect(point, 0)
   is_zero = match axis {
@@ -61,6 +59,8 @@ fn Plane.coordinate(self, point: Point, axis: Axis, good_bits: Size) -> (Integer
   if is_zero { return none }
 
   var bits = @table.bits, guess = estimate_along(axis, point, @table)
+
+  // allow(may-not-terminate): the value isn't 0, so it grows with the bits while the error stays.
   while not guess.is_good_to(good_bits) {
     // Cosines with fewer bits than the amounts have would seldom settle it.
     bits = 2 * max(bits, guess.error.magnitude.bit_length())
