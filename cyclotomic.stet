@@ -13,7 +13,6 @@ pub module
 part geometry
 
 import big { Integer }
-import hint
 import ./coefficient { Coefficient, zeros }
 import ./cosines { Table }
 import ./estimate { Estimate }
@@ -133,7 +132,6 @@ pub fn Plane.lift(self, point: Point) -> Point? {
 
 // Takes the same steps as the point does, with each in a new direction.
 fn Plane.redirect(self, point: Point, direction_of: fn(Size) -> Int) -> Point {
-  hint.no_inline()
   point.with_amounts(amounts => @sum(amounts, direction_of))
 }
 

@@ -11,6 +11,8 @@ const lane_limit = 1 << 27
 
 pub type Lane = i32 where -lane_limit <= it <= lane_limit
 
+pub type LaneNumber = Int where 0 <= it < lane_count
+
 // The lanes past the plane's degree are 0.
 pub type Lanes = [Lane; lane_count]
 
@@ -31,6 +33,12 @@ pub inline fn narrow(words: [Int; lane_count]) -> Lanes? {
   }
 
   lanes
+}
+
+pub inline fn words_by(word_at: fn(LaneNumber) -> Int) -> [Int; lane_count] {
+  var words = [0; lane_count]
+  for k in 0..lane_count { words[k] = word_at(k) }
+  words
 }
 
 // Below order 105, a direction's coefficients are never larger than this.
@@ -68,7 +76,7 @@ pub simd fn Directions.rotate(self, lanes: Lanes, turn: Size) -> [Int; lane_coun
     for k in 0..lane_count { sums[k] += lanes[i] * rows[i][k] }
   }
 
-  widen(sums)
+  words_by(k => sums[k])
 }
 
 // Moves each lane k to direction `turn - k`.
@@ -79,7 +87,7 @@ pub simd fn Directions.reflect(self, lanes: Lanes, turn: Size) -> [Int; lane_cou
     for k in 0..lane_count { sums[k] += lanes[i] * rows[lane_count - 1 - i][k] }
   }
 
-  widen(sums)
+  words_by(k => sums[k])
 }
 
 pub fn Directions.mul(self, a: Lanes, b: Lanes) -> [Int; lane_count] {
@@ -106,10 +114,4 @@ simd fn Directions.mul_first<n>(self, a: Lanes, b: Lanes) -> [Int; lane_count] {
   }
 
   sums
-}
-
-inline fn widen(sums: [i32; lane_count]) -> [Int; lane_count] {
-  var words = [0; lane_count]
-  for k in 0..lane_count { words[k] = sums[k] }
-  words
 }

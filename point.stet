@@ -1,8 +1,6 @@
 // How a point is stored, and the arithmetic that needs nothing from its plane.
 
-import arrays
 import big { Integer }
-import hint
 import ./coefficient { Coefficient }
 import ./packed { Lanes, lane_count }
 
@@ -50,7 +48,7 @@ internal inline fn Point.lanes(self) -> Lanes? {
 // Lends the coefficients to `use` as a slice, whichever form they're in, and copies no wide ones.
 internal fn Point.with_amounts<R: Owned>(self, use: fn([Coefficient]) -> R) -> R {
   match @form {
-    :packed(lanes) => use(arrays.map(lanes, lane => Coefficient(lane))[..@degree])
+    :packed(lanes) => use(lanes[..@degree].map(lane => Coefficient(lane)))
     :listed(amounts) => use(amounts)
   }
 }
@@ -71,7 +69,7 @@ pub fn Point.add(self, other: Point) -> Point {
   require @order == other.order
 
   if @form is :packed(a) and other.form is :packed(b) {
-    return @with_words(arrays.filled_by(k => a[k] + b[k]))
+    return @with_words(packed.words_by(k => a[k] + b[k]))
   }
 
   @combine(other, (a, b) => a.add(b))
@@ -81,14 +79,13 @@ pub fn Point.sub(self, other: Point) -> Point {
   require @order == other.order
 
   if @form is :packed(a) and other.form is :packed(b) {
-    return @with_words(arrays.filled_by(k => a[k] - b[k]))
+    return @with_words(packed.words_by(k => a[k] - b[k]))
   }
 
   @combine(other, (a, b) => a.sub(b))
 }
 
 fn Point.combine(self, other: Point, f: fn(Coefficient, Coefficient) -> Coefficient) -> Point {
-  hint.no_inline()
   amounts = @with_amounts(a => other.with_amounts(b => List.filled_by(a.size, k => f(a[k], b[k]))))
   Point.from_reduced(@order, amounts)
 }
@@ -96,7 +93,7 @@ fn Point.combine(self, other: Point, f: fn(Coefficient, Coefficient) -> Coeffici
 // Returns the point that's `factor` times as far from the origin, on the far side if it's negative.
 pub fn Point.scale(self, factor: Int) -> Point {
   if @form is :packed(lanes) and i32.of(factor) is some(small) {
-    return @with_words(arrays.filled_by(k => Int(lanes[k]) * small))
+    return @with_words(packed.words_by(k => Int(lanes[k]) * small))
   }
 
   products = @with_amounts(amounts => amounts.map(amount => {
