@@ -1,5 +1,6 @@
 import big { Integer }
 import cyclotomic { Plane, Point, Side }
+import parallel
 import sim
 import tasks
 import ./limits { extreme, packed_orders, sizes }
@@ -118,4 +119,10 @@ test "a side can't be asked of another plane's points" {
   sim.allow_panics(1)
   other = Plane(5)
   expect tasks.isolated(() => Plane(12).side(other.origin(), other.unit(0), other.unit(1))) fails _
+}
+
+test "threads can share a plane" {
+  plane = Plane(7)
+  sides = parallel.map([0, 1, 6], k => plane.side(plane.origin(), plane.unit(0), plane.unit(k)))
+  expect sides == [:collinear, :left, :right]
 }
