@@ -10,3 +10,9 @@
 4. Adding, multiplying, rotating and reflecting move a point to where geometry says.
 5. A point is never reported on the wrong side of a line, however close it is.
 6. A point is reported to be on a line exactly when it is.
+
+## Other rules
+- The stored form is the amounts of directions 0 to `degree - 1`, so it matches the remainder that a computer algebra system gives on division by the cyclotomic polynomial.
+- A plane of odd order turns only by its own steps. For a half turn, scale by -1.
+- A coordinate that's exactly 0 has the position 0.0. One that's too small for any float rounds to zero too, so ask `side` for a sign.
+- A point prints as its coefficients and its order, as in `[-1, 0, 1, 0] in 12 directions`.
