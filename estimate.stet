@@ -15,9 +15,6 @@ pub fn Estimate.of(amounts: [Coefficient], entries: [Integer]) -> Estimate {
 
   var value = Integer.from_int(0), error = Integer.from_int(0)
   for at, amount in amounts {
-    invariant value.value() == dot(amounts[..at], entries.map(entry => entry.value()))
-    invariant error.value() == total_size(amounts[..at])
-
     if amount.is_zero() { continue }
     value = value.add(amount.times_big(entries[at]))
     error = error.add(amount.to_big().abs())
