@@ -31,6 +31,18 @@ test "a tiny point with huge coefficients is where Python's mpmath puts it" {
   expect plane.position(tiny) == Position { x: 3.2924956663941416e-50, y: 4.1286589775845867e-50 }
 }
 
+// Some of these powers use up nearly all of a table's bits, and leave a sign but few digits.
+test "a position keeps its digits at every depth of cancellation" {
+  plane = Plane(7)
+  ratio = 2.0 * (tau / 7.0).cos() - 2.0
+  var tiny = plane.unit(0), expected = 1.0
+  for _ in 0..300 {
+    expect ((try plane.position(tiny)).x / expected - 1.0).abs() < 1e-12
+    tiny = plane.mul(tiny, small_negative(plane))
+    expected *= ratio
+  }
+}
+
 test "a point beyond the largest float has no position" {
   plane = Plane(12)
   far = plane.big_point([Integer.from_int(1).shl(1023)])
