@@ -5,6 +5,7 @@ fn covers(vector: Vector, order: Order, amounts: [Int]) -> Bool {
   more = 64
   var x = Integer.from_int(vector.x).shl(more), y = Integer.from_int(vector.y).shl(more)
   for direction, amount in amounts {
+    if amount == 0 { continue }
     (cosine, sine) = cos_sin(direction, order, bits + more)
     (x, y) = (x.sub(cosine.mul_int(amount)), y.sub(sine.mul_int(amount)))
   }
@@ -19,6 +20,21 @@ test "a rough vector covers the true one" (lanes: Lanes) {
   vector = table.locate_lanes(lanes)
   expect covers(vector, order, lanes.map(lane => Int(lane)))
   expect table.locate(lanes.map(lane => Coefficient(lane))) == vector
+}
+
+// A step by itself has no other amount's error to hide behind.
+test "so does one for steps in any single direction, however many there are" {
+  (order, degree) = each((11, 10), (23, 22), (27, 18), (101, 100))
+  table = WordTable(order, degree)
+  for direction in 0..degree {
+    amounts = List.filled(direction, 0) + [if direction % 2 == 0 { 1000 } else { -1000 }]
+    expect covers(try table.locate(amounts.map(amount => Coefficient(amount))), order, amounts)
+  }
+}
+
+test "so does one with many coefficients" (amounts: [i16; 22]) {
+  vector = try WordTable(23, 22).locate(amounts.map(amount => Coefficient(amount)))
+  expect covers(vector, 23, amounts.map(amount => Int(amount)))
 }
 
 test "amounts are located only while their total fits" {

@@ -83,6 +83,16 @@ test "a point that's built on a line is collinear, however irrational its place"
   expect plane.side(from, from.add(along), from.add(plane.mul(along, real))) == :collinear
 }
 
+test "a rhombus's diagonal lies along the direction between its sides" {
+  plane = Plane(each(7, 12, 13, 23, 27, 35, 64))
+  for middle in 0..plane.order() {
+    for spread in 1..=plane.order() / 2 {
+      corner = plane.unit(middle - spread).add(plane.unit(middle + spread))
+      expect plane.side(plane.origin(), plane.unit(middle), corner) == :collinear
+    }
+  }
+}
+
 // Returns 2 cos(1 / order of a turn) - 2, which is between -1 and 0 from order 7 on. Its powers are
 // tiny points with huge coefficients, whose signs are known without any cosine.
 pub fn small_negative(plane: Plane) -> Point {
@@ -102,6 +112,22 @@ test "a point a hair from a line is on the right side of it, however fine the ha
     expect plane.side(to, from, on_line.add(hair)) == far
     expect plane.side(on_line, on_line.add(hair), to) == far
     expect plane.side(on_line, on_line.add(hair), on_line.sub(hair)) == :collinear
+    hair = plane.mul(hair, small_negative(plane))
+  }
+}
+
+// These hairs pass from what the first try can settle to what it can't, while they still fit it.
+test "so is one with many small coefficients, whichever way the line runs" {
+  plane = Plane(each(13, 23, 27, 35, 64))
+  var hair = plane.unit(1)
+  for power in 0..16 {
+    (near, far): (Side, Side) = if power % 2 == 0 { (:left, :right) } else { (:right, :left) }
+    for direction in 0..plane.order() {
+      (to, offset) = (plane.unit(direction), plane.rotate(hair, direction))
+      expect plane.side(plane.origin(), to, to.add(offset)) == near
+      expect plane.side(plane.origin(), to, to.sub(offset)) == far
+    }
+
     hair = plane.mul(hair, small_negative(plane))
   }
 }
