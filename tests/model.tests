@@ -43,6 +43,11 @@ pub fn Walk.mirrored(self) -> Walk {
   walk
 }
 
+// Takes the same steps in a plane that has `parts` directions for each of this one's.
+pub fn Walk.subdivided(self, parts: Size) -> Walk {
+  Walk { amounts: @amounts.flat_map(amount => Walk.of(parts, [amount]).amounts) }
+}
+
 pub fn Walk.times(self, other: Walk) -> Walk {
   var walk = Walk(@amounts.size)
   for i, a in @amounts {

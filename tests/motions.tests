@@ -94,6 +94,32 @@ test "sevenths and twelfths meet in a plane that has both" {
   expect twelfths.lift(sevenths.unit(1)) is none
 }
 
+test "a step lifts to the same fraction of a turn, in just the planes that have all of those" {
+  planes = List.filled_by(60, k => Plane(k + 1))
+  for coarse in planes {
+    for fine in planes {
+      if fine.order() % coarse.order() != 0 {
+        expect fine.lift(coarse.unit(1)) is none
+        continue
+      }
+
+      for k in 0..coarse.order() {
+        expect fine.lift(coarse.unit(k)) == fine.unit(k * fine.order() / coarse.order())
+      }
+    }
+  }
+}
+
+test "a lifted point agrees with the model, and is unmoved in its own plane" (path: [Amount; 24]) {
+  plane = Plane(each(7, 11, 12, 23, 35))
+  (point, walk) = (plane.big_point(values(path)), Walk.of(plane.order(), values(path)))
+  expect plane.lift(point) == point
+  for parts in 2..=3 {
+    fine = Plane(parts * plane.order())
+    expect is_end_of(fine, try fine.lift(point), walk.subdivided(parts))
+  }
+}
+
 test "a plane refuses another plane's point" {
   sim.allow_panics(4)
   (plane, stranger) = (Plane(12), Plane(5).unit(1))
