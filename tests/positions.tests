@@ -1,7 +1,8 @@
 import big { Integer }
-import cyclotomic { Plane, Position }
+import cyclotomic { Plane, Point, Position }
 import math { tau }
-import ./model { OrderChoice, orders }
+import ./model { Amount, OrderChoice, orders, values }
+import ./series { cos_sin }
 import ./sides { small_negative }
 
 test "whole coordinates are exact" {
@@ -41,6 +42,67 @@ test "a position keeps its digits at every depth of cancellation" {
     tiny = plane.mul(tiny, small_negative(plane))
     expected *= ratio
   }
+}
+
+// The smallest float is 2^-1074, and coefficients of 500 bits use up that many more.
+const fine_bits = 1800
+
+fn fine_directions(plane: Plane) -> List<(Integer, Integer)> {
+  List.filled_by(plane.degree(), direction => cos_sin(direction, plane.order(), fine_bits))
+}
+
+fn fixed_point(number: F64) -> Integer {
+  (fraction, exponent) = number.frexp()
+  digits = Integer.from_float(fraction.ldexp(53)) else panic("a position is finite")
+  digits.shl(fine_bits + exponent - 53)
+}
+
+// Returns true if all the numbers within `error` of `truth` lie strictly between the float's two
+// neighbors. So a number that's itself a float has to be exact.
+fn is_next_to(number: F64, truth: Integer, error: Integer) -> Bool {
+  below = fixed_point(number.nextafter(-F64.infinity()))
+  above = fixed_point(number.nextafter(F64.infinity()))
+  below.compare(truth.sub(error)) < 0 and truth.add(error).compare(above) < 0
+}
+
+fn is_right_to_last_place(plane: Plane, point: Point, directions: [(Integer, Integer)]) -> Bool {
+  var x = Integer.from_int(0), y = Integer.from_int(0), error = Integer.from_int(0)
+  for k, amount in point.coefficients() {
+    (cosine, sine) = directions[k]
+    (x, y) = (x.add(amount.mul(cosine)), y.add(amount.mul(sine)))
+    error = error.add(amount.abs())
+  }
+
+  position = plane.position(point) else return false
+  is_next_to(position.x, x, error) and is_next_to(position.y, y, error)
+}
+
+test "a position is right to the last place" (choice: OrderChoice, path: List<Amount>) {
+  plane = Plane(orders[choice])
+  expect is_right_to_last_place(plane, plane.big_point(values(path)), fine_directions(plane))
+}
+
+// Each power leaves a few bits fewer of the kept table's, and then of the finer ones'.
+test "it's right to the last place at every depth of cancellation" {
+  (order, depth) = each((7, 260), (8, 200), (9, 170), (11, 140), (12, 140), (23, 90))
+  plane = Plane(order)
+  directions = fine_directions(plane)
+  var tiny = plane.unit(0)
+  for _ in 0..depth {
+    for steps in 0..3 {
+      expect is_right_to_last_place(plane, plane.rotate(tiny, steps), directions)
+    }
+
+    tiny = plane.mul(tiny, small_negative(plane))
+  }
+}
+
+test "a point nearer than the smallest float has the position 0, and still has a side" {
+  plane = Plane(12)
+  var tiny = plane.unit(1)
+  for _ in 0..600 { tiny = plane.mul(tiny, small_negative(plane)) }
+  expect plane.position(tiny) == Position { x: 0.0, y: 0.0 }
+  expect plane.side(plane.origin(), plane.unit(0), tiny) == :left
 }
 
 test "a point beyond the largest float has no position" {
