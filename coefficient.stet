@@ -19,6 +19,11 @@ pub spec fn Coefficient.value(self) -> Int {
   }
 }
 
+// The value of item k, or 0 if there's no such item.
+pub spec fn value_at(amounts: [Coefficient], k: Int) -> Int {
+  if 0 <= k < amounts.size { amounts[k].value() } else { 0 }
+}
+
 pub fn Coefficient.new(number: Int) -> Coefficient {
   claim result.value() == number
 

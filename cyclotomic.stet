@@ -27,6 +27,7 @@ pub type Point = point.Point
 // The points that can be reached by unit steps in `order` evenly spaced directions. Make one and
 // keep it, since it holds tables. It never changes, so threads can share it.
 pub type Plane { relation: Relation, table: Table, word_table: WordTable, directions: Directions? }
+  claim if @directions is some(directions) { directions.degree == @relation.degree }
 
 // The precision of the cosines that a plane keeps. Finer ones are made for the call that needs
 // them.

@@ -1,7 +1,7 @@
 // Points of up to eight small coefficients, which fit in one vector register and need no heap. That
 // covers every order up to 10, and 12, 14, 15, 16, 18, 20, 24 and 30.
 
-import ./coefficient { Coefficient }
+import ./coefficient { Coefficient, value_at }
 import ./relation { Relation }
 
 pub const lane_count = 8
@@ -16,8 +16,19 @@ pub type LaneNumber = Int where 0 <= it < lane_count
 // The lanes past the plane's degree are 0.
 pub type Lanes = [Lane; lane_count]
 
+pub spec fn fits_in_lane(number: Int) -> Bool { -lane_limit <= number <= lane_limit }
+
+pub spec fn can_pack(amounts: [Coefficient]) -> Bool {
+  amounts.size <= lane_count and every k in 0..amounts.size { fits_in_lane(amounts[k].value()) }
+}
+
 // Returns none if there are too many amounts, or one is too large.
 pub fn pack(amounts: [Coefficient]) -> Lanes? {
+  claim (result is not none) == can_pack(amounts)
+  claim if result is some(lanes) {
+    every k in 0..lane_count { lanes[k] == value_at(amounts, k) }
+  }
+
   if amounts.size > lane_count { return none }
   var words = [0; lane_count]
   for k, amount in amounts { words[k] = try amount.to_int() }
@@ -26,6 +37,11 @@ pub fn pack(amounts: [Coefficient]) -> Lanes? {
 
 // Returns none if a word is too large.
 pub inline fn narrow(words: [Int; lane_count]) -> Lanes? {
+  claim (result is not none) == every k in 0..lane_count { fits_in_lane(words[k]) }
+  claim if result is some(lanes) {
+    every k in 0..lane_count { lanes[k] == words[k] }
+  }
+
   var lanes: Lanes = [0; lane_count]
   for k in 0..lane_count {
     if not (-lane_limit <= words[k] <= lane_limit) { return none }
@@ -46,7 +62,11 @@ type Unit = i32 where -1 <= it <= 1
 
 // The stored form of each direction of a plane. The rows go on past both ends of a turn, so that a
 // direction can be added to a lane's number without wrapping it.
-pub type Directions { degree: Size, rows: List<[Unit; lane_count]> }
+pub type Directions { pub readonly degree: Size, rows: List<[Unit; lane_count]> }
+  claim @degree <= lane_count
+  claim every row in @rows {
+    every k in @degree..lane_count { row[k] == 0 }
+  }
 
 // Returns none if the plane's points have too many coefficients to pack.
 pub fn Directions.of(relation: Relation) -> Directions? {
@@ -63,6 +83,8 @@ pub fn Directions.of(relation: Relation) -> Directions? {
 }
 
 pub fn Directions.unit(self, direction: Size) -> Lanes {
+  claim every k in @degree..lane_count { result[k] == 0 }
+
   var lanes: Lanes = [0; lane_count]
   for k, amount in @rows[direction + lane_count] { lanes[k] = amount }
   lanes
@@ -70,6 +92,8 @@ pub fn Directions.unit(self, direction: Size) -> Lanes {
 
 // Moves each lane k to direction `turn + k`.
 pub simd fn Directions.rotate(self, lanes: Lanes, turn: Size) -> [Int; lane_count] {
+  claim every k in @degree..lane_count { result[k] == 0 }
+
   rows = @rows[turn + lane_count..turn + 2 * lane_count]
   var sums = [i32(0); lane_count]
   for i in 0..lane_count {
@@ -81,6 +105,8 @@ pub simd fn Directions.rotate(self, lanes: Lanes, turn: Size) -> [Int; lane_coun
 
 // Moves each lane k to direction `turn - k`.
 pub simd fn Directions.reflect(self, lanes: Lanes, turn: Size) -> [Int; lane_count] {
+  claim every k in @degree..lane_count { result[k] == 0 }
+
   rows = @rows[turn + 1..turn + 1 + lane_count]
   var sums = [i32(0); lane_count]
   for i in 0..lane_count {
@@ -91,6 +117,8 @@ pub simd fn Directions.reflect(self, lanes: Lanes, turn: Size) -> [Int; lane_cou
 }
 
 pub fn Directions.mul(self, a: Lanes, b: Lanes) -> [Int; lane_count] {
+  claim every k in @degree..lane_count { result[k] == 0 }
+
   if @degree <= 4 {
     @mul_first<4>(a, b)
   } else if @degree <= 6 {
@@ -102,6 +130,8 @@ pub fn Directions.mul(self, a: Lanes, b: Lanes) -> [Int; lane_count] {
 
 // Multiplies with loops that are unrolled for the first `n` lanes, given that the rest are 0.
 simd fn Directions.mul_first<n>(self, a: Lanes, b: Lanes) -> [Int; lane_count] {
+  claim every k in @degree..lane_count { result[k] == 0 }
+
   rows = @rows[lane_count..3 * lane_count]
   var sums = [0; lane_count]
   for i in 0..n {

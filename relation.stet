@@ -21,9 +21,19 @@ pub type Relation {
   // Direction `degree` as a sum of earlier ones. Most polynomials are sparse, so zeros are left
   // out.
   terms: List<Term>,
-}
+} where degree <= span
+  claim @degree == degree_of(@order)
 
 data Term { direction: Size, amount: Coefficient }
+
+// The degree depends on the order alone, so points of one order have equally many coefficients.
+pub spec fn degree_of(order: Int) -> Int {
+  opaque
+  if 1 <= order < 1 << 32 { known_degree(order) else 0 } else { 0 }
+}
+
+// To a proof, this is none if the call doesn't return.
+fn known_degree(order: Order) -> Int? { cyclotomic_polynomial(order).size - 1 }
 
 pub fn Relation.new(order: Order) -> Relation {
   polynomial = cyclotomic_polynomial(order)
@@ -52,6 +62,8 @@ pub fn Relation.reduce(
   amounts: [Coefficient],
   direction_of: fn(Size) -> Int,
 ) -> List<Coefficient> {
+  claim result.size == @degree
+
   var sums = zeros(@span)
   for index, amount in amounts {
     direction = @direction(direction_of(index))
