@@ -4,7 +4,10 @@
 // of steps is a polynomial in z. The cyclotomic polynomial is the smallest one that z makes 0. So
 // two sums end at the same place exactly when they leave the same remainder on division by it.
 
-import ./coefficient { Coefficient, zeros }
+part proofs/reduction
+
+import ./coefficient { Coefficient, value_at, zeros }
+import ./sums { one_term_differs, only_term, same_terms, sum_below, zeros_add_nothing }
 
 // The number of equal parts in a turn. A point keeps it in 32 bits.
 pub type Order = Int where 1 <= it < 1 << 32
@@ -22,7 +25,9 @@ pub type Relation {
   // out.
   terms: List<Term>,
 } where degree <= span
+  claim every term in @terms { term.direction < @degree }
   claim @degree == degree_of(@order)
+  claim @order == if @order % 2 == 0 { 2 * @span } else { @span }
 
 data Term { direction: Size, amount: Coefficient }
 
@@ -34,6 +39,39 @@ pub spec fn degree_of(order: Int) -> Int {
 
 // To a proof, this is none if the call doesn't return.
 fn known_degree(order: Order) -> Int? { cyclotomic_polynomial(order).size - 1 }
+
+// Coefficient k of the remainder that z^exponent leaves on division by the polynomial.
+spec fn Relation.remainder(self, exponent: Int, k: Int) -> Int {
+  decreases (max(exponent, 0), @terms.size + 1)
+
+  if exponent < @degree {
+    return if exponent == k { 1 } else { 0 }
+  }
+
+  @replaced(@terms.size, exponent - @degree, k)
+}
+
+// The same for the sum of the first `count` terms, times z^shift.
+spec fn Relation.replaced(self, count: Int, shift: Int, k: Int) -> Int {
+  decreases (max(shift + @degree, 0), max(count, 0))
+
+  if shift < 0 or not (0 < count <= @terms.size) { return 0 }
+  term = @terms[count - 1]
+  @replaced(count - 1, shift, k) + term.amount.value() * @remainder(shift + term.direction, k)
+}
+
+// Coefficient k of one step in any direction. The claims about motions are all stated by this.
+pub spec fn Relation.step(self, direction: Int, k: Int) -> Int {
+  opaque
+  exponent = direction.floor_mod(@order)
+  if exponent < @span { @remainder(exponent, k) } else { -@remainder(exponent - @span, k) }
+}
+
+// Coefficient k of the remainder that a whole polynomial leaves.
+spec fn Relation.remainder_of(self, amounts: [Coefficient], k: Int) -> Int {
+  opaque
+  sum_below(amounts.size, i => value_at(amounts, i) * @remainder(i, k))
+}
 
 pub fn Relation.new(order: Order) -> Relation {
   polynomial = cyclotomic_polynomial(order)
@@ -63,27 +101,56 @@ pub fn Relation.reduce(
   direction_of: fn(Size) -> Int,
 ) -> List<Coefficient> {
   claim result.size == @degree
+  claim every k in 0..@degree {
+    result[k].value()
+      == sum_below(amounts.size, i => value_at(amounts, i) * @step(direction_of(i), k))
+  }
 
   var sums = zeros(@span)
+  proof nothing_leaves_nothing(self, sums)
   for index, amount in amounts {
+    invariant sums.size == @span
+    invariant every k in 0..@degree {
+      @remainder_of(sums, k)
+        == sum_below(index, i => value_at(amounts, i) * @step(direction_of(i), k))
+    }
+
+    spec before = sums
     direction = @direction(direction_of(index))
     if direction < @span {
       sums[direction] = sums[direction].add(amount)
     } else {
       sums[direction - @span] = sums[direction - @span].sub(amount)
     }
+
+    proof adds_a_step(self, before, sums, direction_of(index), amount.value())
   }
+
+  spec whole = sums
 
   // This is long division, which replaces the last direction by earlier ones until none is left
   // over.
   while sums.size > @degree and sums.pop() is some(leading) {
+    invariant every k in 0..@degree { @remainder_of(sums, k) == @remainder_of(whole, k) }
+
+    proof last_term(self, sums, leading)
     if leading.is_zero() { continue }
     shift = sums.size - @degree
-    for term in @terms {
+    spec rest = sums
+    for done, term in @terms {
+      invariant sums.size == rest.size
+      invariant every k in 0..@degree {
+        @remainder_of(sums, k)
+          == @remainder_of(rest, k) + leading.value() * @replaced(done, shift, k)
+      }
+
+      spec before = sums
       sums[shift + term.direction].add_product(leading, term.amount)
+      proof adds_a_term(self, before, sums, shift, done, leading.value())
     }
   }
 
+  proof is_its_own_remainder(self, sums)
   sums
 }
 
