@@ -10,16 +10,17 @@
 
 pub module
 
-part geometry
+part geometry, proofs/motions
 
 import big { Integer }
-import ./coefficient { Coefficient, zeros }
+import ./coefficient { Coefficient, value_at, zeros }
 import ./cosines { Table }
 import ./estimate { Estimate }
-import ./packed { Directions }
+import ./packed { Directions, Lanes, lane_at, lane_count }
 import ./point
 import ./relation { Relation }
 import ./rough { WordTable }
+import ./sums { same_terms, sum_below, zeros_add_nothing }
 
 pub type Order = relation.Order
 pub type Point = point.Point
@@ -27,7 +28,7 @@ pub type Point = point.Point
 // The points that can be reached by unit steps in `order` evenly spaced directions. Make one and
 // keep it, since it holds tables. It never changes, so threads can share it.
 pub type Plane { relation: Relation, table: Table, word_table: WordTable, directions: Directions? }
-  claim if @directions is some(directions) { directions.degree == @relation.degree }
+  claim if @directions is some(directions) { identical(directions.relation, @relation) }
 
 // The precision of the cosines that a plane keeps. Finer ones are made for the call that needs
 // them.
@@ -47,10 +48,31 @@ pub fn Plane.order(self) -> Int { @relation.order }
 // Returns how many coefficients a point has.
 pub fn Plane.degree(self) -> Int { @relation.degree }
 
-pub fn Plane.origin(self) -> Point { @point([]) }
+// Coefficient k of one step in this direction.
+pub spec fn Plane.step(self, direction: Int, k: Int) -> Int { @relation.step(direction, k) }
+
+// Coefficient k of where a point's steps end, if each of them is turned.
+pub spec fn Plane.turned(self, point: Point, steps: Int, k: Int) -> Int {
+  sum_below(point.count(), i => point.amount(i) * @step(steps + i, k))
+}
+
+// The same, if each of them is reflected.
+pub spec fn Plane.mirrored(self, point: Point, half_steps: Int, k: Int) -> Int {
+  sum_below(point.count(), i => point.amount(i) * @step(half_steps - i, k))
+}
+
+pub fn Plane.origin(self) -> Point {
+  claim result.order == @order()
+  claim every k in 0..@degree() { result.amount(k) == 0 }
+
+  @point([])
+}
 
 // Returns the point that's one step from the origin in this direction.
 pub fn Plane.unit(self, direction: Int) -> Point {
+  claim result.order == @order()
+  claim every k in 0..@degree() { result.amount(k) == @step(direction, k) }
+
   directions = @directions else return @sum([Coefficient(1)], _ => direction)
   Point.from_lanes(u32(@order()), u32(@degree()), directions.unit(@relation.direction(direction)))
 }
@@ -58,11 +80,21 @@ pub fn Plane.unit(self, direction: Int) -> Point {
 // Returns the point that's reached by `amounts[k]` steps in each direction k. There can be any
 // number of amounts, and a negative one steps backward.
 pub fn Plane.point(self, amounts: [Int]) -> Point {
+  claim result.order == @order()
+  claim every k in 0..@degree() {
+    result.amount(k) == sum_below(amounts.size, i => (amounts.get(i) else 0) * @step(i, k))
+  }
+
   @sum(amounts.map(amount => Coefficient(amount)), direction => direction)
 }
 
 // The same as `point`, for amounts of any size. It undoes `Point.coefficients`.
 pub fn Plane.big_point(self, amounts: [Integer]) -> Point {
+  claim result.order == @order()
+  claim every k in 0..@degree() {
+    result.amount(k) == sum_below(amounts.size, i => (amounts.get(i)?.value() else 0) * @step(i, k))
+  }
+
   @sum(amounts.map(amount => Coefficient.from_big(amount)), direction => direction)
 }
 
@@ -93,8 +125,13 @@ fn polynomial_product(a: [Coefficient], b: [Coefficient]) -> List<Coefficient> {
 pub fn Plane.rotate(self, point: Point, steps: Int) -> Point {
   require point.order == @order()
 
+  claim result.order == @order()
+  claim every k in 0..@degree() { result.amount(k) == @turned(point, steps, k) }
+
   turn = @relation.direction(steps)
+  proof whole_turns_drop_out(self, point, steps)
   if @directions is some(directions) and point.lanes() is some(lanes) {
+    proof spare_lanes_add_nothing(self, point, lanes, turn)
     return point.with_words(directions.rotate(lanes, turn))
   }
 
@@ -102,6 +139,11 @@ pub fn Plane.rotate(self, point: Point, steps: Int) -> Point {
 }
 
 pub fn Plane.rotate_about(self, center: Point, point: Point, steps: Int) -> Point {
+  claim result.order == @order()
+  claim every k in 0..@degree() {
+    result.amount(k) == center.amount(k) + @turned(point.sub(center), steps, k)
+  }
+
   @rotate(point.sub(center), steps).add(center)
 }
 
@@ -110,8 +152,13 @@ pub fn Plane.rotate_about(self, center: Point, point: Point, steps: Int) -> Poin
 pub fn Plane.reflect(self, point: Point, half_steps: Int) -> Point {
   require point.order == @order()
 
+  claim result.order == @order()
+  claim every k in 0..@degree() { result.amount(k) == @mirrored(point, half_steps, k) }
+
   turn = @relation.direction(half_steps)
+  proof whole_turns_drop_out(self, point, half_steps)
   if @directions is some(directions) and point.lanes() is some(lanes) {
+    proof spare_lanes_add_nothing(self, point, lanes, turn)
     return point.with_words(directions.reflect(lanes, turn))
   }
 
@@ -119,6 +166,11 @@ pub fn Plane.reflect(self, point: Point, half_steps: Int) -> Point {
 }
 
 pub fn Plane.reflect_about(self, center: Point, point: Point, half_steps: Int) -> Point {
+  claim result.order == @order()
+  claim every k in 0..@degree() {
+    result.amount(k) == center.amount(k) + @mirrored(point.sub(center), half_steps, k)
+  }
+
   @reflect(point.sub(center), half_steps).add(center)
 }
 
@@ -126,16 +178,38 @@ pub fn Plane.reflect_about(self, center: Point, point: Point, half_steps: Int) -
 // this one's. So sevenths and twelfths can be compared in a plane of order 84. Returns none for a
 // point of any other plane.
 pub fn Plane.lift(self, point: Point) -> Point? {
+  claim (result is not none) == (@order() % point.order == 0)
+  claim if result is some(lifted) {
+    lifted.order == @order() and every k in 0..@degree() {
+      lifted.amount(k)
+        == sum_below(point.count(), i => point.amount(i) * @step(i * (@order() / point.order), k))
+    }
+  }
+
   if @order() % point.order != 0 { return none }
   stride = @order() / point.order
+
+  // No direction overflows, so the sum that `redirect` claims has a value.
+  prove every i in 0..point.count() { 0 <= i * stride <= @order() }
   @redirect(point, direction => direction * stride)
 }
 
 // Takes the same steps as the point does, with each in a new direction.
 fn Plane.redirect(self, point: Point, direction_of: fn(Size) -> Int) -> Point {
+  claim result.order == @order()
+  claim every k in 0..@degree() {
+    result.amount(k) == sum_below(point.count(), i => point.amount(i) * @step(direction_of(i), k))
+  }
+
   point.with_amounts(amounts => @sum(amounts, direction_of))
 }
 
 fn Plane.sum(self, amounts: [Coefficient], direction_of: fn(Size) -> Int) -> Point {
+  claim result.order == @order()
+  claim every k in 0..@degree() {
+    result.amount(k)
+      == sum_below(amounts.size, i => value_at(amounts, i) * @step(direction_of(i), k))
+  }
+
   Point.from_reduced(u32(@relation.order), @relation.reduce(amounts, direction_of))
 }

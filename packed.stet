@@ -3,6 +3,7 @@
 
 import ./coefficient { Coefficient, value_at }
 import ./relation { Relation }
+import ./sums { sum_below }
 
 pub const lane_count = 8
 
@@ -15,6 +16,10 @@ pub type LaneNumber = Int where 0 <= it < lane_count
 
 // The lanes past the plane's degree are 0.
 pub type Lanes = [Lane; lane_count]
+
+pub spec fn lane_at(lanes: Lanes, k: Int) -> Int {
+  if 0 <= k < lane_count { lanes[k] } else { 0 }
+}
 
 pub spec fn fits_in_lane(number: Int) -> Bool { -lane_limit <= number <= lane_limit }
 
@@ -62,14 +67,23 @@ type Unit = i32 where -1 <= it <= 1
 
 // The stored form of each direction of a plane. The rows go on past both ends of a turn, so that a
 // direction can be added to a lane's number without wrapping it.
-pub type Directions { pub readonly degree: Size, rows: List<[Unit; lane_count]> }
-  claim @degree <= lane_count
+pub type Directions {
+  degree: Size,
+  rows: List<[Unit; lane_count]>,
+  pub readonly relation: ProofOnly<Relation>,
+}
+  claim @degree == @relation.degree, @degree <= lane_count
+  claim every at, row in @rows {
+    every k in 0..@degree { row[k] == @relation.step(at - lane_count, k) }
+  }
   claim every row in @rows {
     every k in @degree..lane_count { row[k] == 0 }
   }
 
 // Returns none if the plane's points have too many coefficients to pack.
 pub fn Directions.of(relation: Relation) -> Directions? {
+  claim if result is some(directions) { identical(directions.relation, relation) }
+
   if relation.degree > lane_count { return none }
   rows = List.filled_by(relation.order + 3 * lane_count, row => {
     amounts = relation.reduce([Coefficient(1)], _ => row - lane_count)
@@ -79,10 +93,11 @@ pub fn Directions.of(relation: Relation) -> Directions? {
     units
   })
 
-  Directions { degree: relation.degree, rows }
+  Directions { degree: relation.degree, rows, relation: proof_only(relation) }
 }
 
 pub fn Directions.unit(self, direction: Size) -> Lanes {
+  claim every k in 0..@degree { result[k] == @relation.step(direction, k) }
   claim every k in @degree..lane_count { result[k] == 0 }
 
   var lanes: Lanes = [0; lane_count]
@@ -92,6 +107,10 @@ pub fn Directions.unit(self, direction: Size) -> Lanes {
 
 // Moves each lane k to direction `turn + k`.
 pub simd fn Directions.rotate(self, lanes: Lanes, turn: Size) -> [Int; lane_count] {
+  claim every k in 0..@degree {
+    result[k] == sum_below(lane_count, i => lane_at(lanes, i) * @relation.step(turn + i, k))
+  }
+
   claim every k in @degree..lane_count { result[k] == 0 }
 
   rows = @rows[turn + lane_count..turn + 2 * lane_count]
@@ -105,6 +124,10 @@ pub simd fn Directions.rotate(self, lanes: Lanes, turn: Size) -> [Int; lane_coun
 
 // Moves each lane k to direction `turn - k`.
 pub simd fn Directions.reflect(self, lanes: Lanes, turn: Size) -> [Int; lane_count] {
+  claim every k in 0..@degree {
+    result[k] == sum_below(lane_count, i => lane_at(lanes, i) * @relation.step(turn - i, k))
+  }
+
   claim every k in @degree..lane_count { result[k] == 0 }
 
   rows = @rows[turn + 1..turn + 1 + lane_count]

@@ -14,7 +14,7 @@ pub type Point {
   degree: u32,
   form: Form,
 }
-  claim @degree == degree_of(@order)
+  claim @degree == degree_of(@order), @degree <= @order
   // A point is packed whenever it can be, so that each place has only one form.
   claim match @form {
     :packed(lanes) => @degree <= lane_count
@@ -36,14 +36,14 @@ pub spec fn Point.count(self) -> Int { @degree }
 // The point's coefficient of direction k, or 0 if it has none.
 pub spec fn Point.amount(self, k: Int) -> Int {
   match @form {
-    :packed(lanes) => if 0 <= k < lane_count { lanes[k] } else { 0 }
+    :packed(lanes) => packed.lane_at(lanes, k)
     :listed(amounts) => value_at(amounts, k)
   }
 }
 
 // The amounts have to be reduced already.
 internal fn Point.from_reduced(order: u32, take amounts: List<Coefficient>) -> Point {
-  proved require amounts.size == degree_of(order)
+  proved require amounts.size == degree_of(order), amounts.size <= order
 
   claim result.order == order
   claim every k in 0..result.count() { result.amount(k) == value_at(old amounts, k) }
@@ -55,7 +55,7 @@ internal fn Point.from_reduced(order: u32, take amounts: List<Coefficient>) -> P
 
 // The lanes have to be reduced already.
 internal fn Point.from_lanes(order: u32, degree: u32, lanes: Lanes) -> Point {
-  proved require degree == degree_of(order)
+  proved require degree == degree_of(order), degree <= order
   proved require degree <= lane_count and every k in Int(degree)..lane_count { lanes[k] == 0 }
 
   Point { order, degree, form: :packed(lanes) }

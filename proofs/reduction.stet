@@ -107,3 +107,10 @@ proof fn is_its_own_remainder(relation: Relation, amounts: [Coefficient]) {
     only_term(amounts.size, k, i => value_at(amounts, i) * relation.remainder(i, k))
   }
 }
+
+pub proof fn steps_repeat(relation: Relation, turn: Int, offset: Int, k: Int) {
+  claim relation.step(turn.floor_mod(relation.order) + offset, k) == relation.step(turn + offset, k)
+
+  prove (turn.floor_mod(relation.order) + offset).floor_mod(relation.order)
+    == (turn + offset).floor_mod(relation.order)
+}
