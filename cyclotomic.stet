@@ -20,7 +20,7 @@ import ./packed { Directions, Lanes, lane_at, lane_count }
 import ./point
 import ./relation { Relation }
 import ./rough { WordTable }
-import ./sums { same_terms, sum_below, zeros_add_nothing }
+import ./sums { convolution, same_terms, sum_below, zeros_add_nothing }
 
 pub type Order = relation.Order
 pub type Point = point.Point
@@ -59,6 +59,12 @@ pub spec fn Plane.turned(self, point: Point, steps: Int, k: Int) -> Int {
 // The same, if each of them is reflected.
 pub spec fn Plane.mirrored(self, point: Point, half_steps: Int, k: Int) -> Int {
   sum_below(point.count(), i => point.amount(i) * @step(half_steps - i, k))
+}
+
+// Coefficient k of a product, in which each step of `a` is replaced by `b`, turned to face that
+// way.
+pub spec fn Plane.product(self, a: Point, b: Point, k: Int) -> Int {
+  sum_below(a.count(), i => a.amount(i) * @turned(b, i, k))
 }
 
 pub fn Plane.origin(self) -> Point {
@@ -103,19 +109,47 @@ pub fn Plane.big_point(self, amounts: [Integer]) -> Point {
 pub fn Plane.mul(self, a: Point, b: Point) -> Point {
   require a.order == @order(), b.order == @order()
 
+  claim result.order == @order()
+  claim every k in 0..@degree() { result.amount(k) == @product(a, b, k) }
+
   if @directions is some(directions) and a.lanes() is some(x) and b.lanes() is some(y) {
+    proof lanes_multiply(self, directions, a, b, x, y)
     return a.with_words(directions.mul(x, y))
   }
 
-  product = a.with_amounts(x => b.with_amounts(y => polynomial_product(x, y)))
+  product = a.with_amounts(x => b.with_amounts(y => {
+    proof slices_convolve(a, b, x, y)
+    polynomial_product(x, y)
+  }))
+
+  proof polynomials_multiply(self, a, b, product)
   @sum(product, direction => direction)
 }
 
 fn polynomial_product(a: [Coefficient], b: [Coefficient]) -> List<Coefficient> {
+  claim result.size == a.size + b.size - 1
+  claim every m in 0..result.size {
+    result[m].value() == sum_below(a.size, i => value_at(a, i) * value_at(b, m - i))
+  }
+
   var product = zeros(a.size + b.size - 1)
   for i, x in a {
+    invariant product.size == a.size + b.size - 1
+    invariant every m in 0..product.size {
+      product[m].value() == sum_below(i, at => value_at(a, at) * value_at(b, m - at))
+    }
+
     if x.is_zero() { continue }
-    for j, y in b { product[i + j].add_product(x, y) }
+    spec before = product
+    for j, y in b {
+      invariant product.size == before.size
+      invariant every m in 0..product.size {
+        product[m].value()
+          == before[m].value() + if m - i < j { x.value() * value_at(b, m - i) } else { 0 }
+      }
+
+      product[i + j].add_product(x, y)
+    }
   }
 
   product

@@ -139,7 +139,25 @@ pub simd fn Directions.reflect(self, lanes: Lanes, turn: Size) -> [Int; lane_cou
   words_by(k => sums[k])
 }
 
+// Coefficient k of the first `count` lanes, when they're turned.
+pub spec fn Directions.turned(self, lanes: Lanes, count: Int, steps: Int, k: Int) -> Int {
+  sum_below(count, j => lane_at(lanes, j) * @relation.step(steps + j, k))
+}
+
+// Coefficient k of the product of the first `count` lanes of each.
+pub spec fn Directions.product(self, a: Lanes, b: Lanes, count: Int, k: Int) -> Int {
+  sum_below(count, i => lane_at(a, i) * @turned(b, count, i, k))
+}
+
+// How many lanes a product reads.
+pub spec fn Directions.width(self) -> Int {
+  claim @degree <= result <= lane_count
+
+  if @degree <= 4 { 4 } else if @degree <= 6 { 6 } else { 8 }
+}
+
 pub fn Directions.mul(self, a: Lanes, b: Lanes) -> [Int; lane_count] {
+  claim every k in 0..@degree { result[k] == @product(a, b, @width(), k) }
   claim every k in @degree..lane_count { result[k] == 0 }
 
   if @degree <= 4 {
@@ -153,13 +171,23 @@ pub fn Directions.mul(self, a: Lanes, b: Lanes) -> [Int; lane_count] {
 
 // Multiplies with loops that are unrolled for the first `n` lanes, given that the rest are 0.
 simd fn Directions.mul_first<n>(self, a: Lanes, b: Lanes) -> [Int; lane_count] {
+  claim every k in 0..@degree { result[k] == @product(a, b, n, k) }
   claim every k in @degree..lane_count { result[k] == 0 }
 
   rows = @rows[lane_count..3 * lane_count]
   var sums = [0; lane_count]
   for i in 0..n {
+    invariant every k in 0..@degree {
+      sums[k] == sum_below(i, at => lane_at(a, at) * @turned(b, n, at, k))
+    }
+
+    invariant every k in @degree..lane_count { sums[k] == 0 }
+
     var turned = [i32(0); lane_count]
     for j in 0..n {
+      invariant every k in 0..@degree { turned[k] == @turned(b, j, i, k) }
+      invariant every k in @degree..lane_count { turned[k] == 0 }
+
       for k in 0..lane_count { turned[k] += b[j] * rows[i + j][k] }
     }
 

@@ -35,6 +35,8 @@ pub spec fn Point.count(self) -> Int { @degree }
 
 // The point's coefficient of direction k, or 0 if it has none.
 pub spec fn Point.amount(self, k: Int) -> Int {
+  claim 0 <= k < @count() or result == 0
+
   match @form {
     :packed(lanes) => packed.lane_at(lanes, k)
     :listed(amounts) => value_at(amounts, k)

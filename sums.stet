@@ -26,3 +26,56 @@ pub proof fn only_term(count: Int, at: Int, f: fn(Int) -> Int) {
 
   claim sum_below(count, f) == f(at)
 }
+
+pub proof fn linear(count: Int, f: fn(Int) -> Int, factor: Int, g: fn(Int) -> Int) {
+  claim sum_below(count, i => f(i) + factor * g(i))
+    == sum_below(count, f) + factor * sum_below(count, g)
+}
+
+proof fn shifted(count: Int, shift: Int, b: fn(Int) -> Int, weight: fn(Int) -> Int) {
+  require 0 <= shift <= count, every m in 0..shift { b(m - shift) == 0 }
+  decreases count
+
+  claim sum_below(count, m => b(m - shift) * weight(m))
+    == sum_below(count - shift, j => b(j) * weight(shift + j))
+
+  if count > shift {
+    shifted(count - 1, shift, b, weight)
+  } else {
+    zeros_add_nothing(0, count, m => b(m - shift) * weight(m))
+  }
+}
+
+// The terms of a product of polynomials can be added up by their powers, or by their factors.
+pub proof fn convolution(
+  count: Int,
+  a_count: Int,
+  b_count: Int,
+  a: fn(Int) -> Int,
+  b: fn(Int) -> Int,
+  weight: fn(Int) -> Int,
+) {
+  require a_count >= 0, b_count >= 0, a_count + b_count - 1 <= count
+  require every j in -a_count..count { 0 <= j < b_count or b(j) == 0 }
+  decreases a_count
+
+  claim sum_below(count, m => sum_below(a_count, i => a(i) * b(m - i)) * weight(m))
+    == sum_below(a_count, i => a(i) * sum_below(b_count, j => b(j) * weight(i + j)))
+
+  if a_count == 0 { return }
+  last = a_count - 1
+  convolution(count, last, b_count, a, b, weight)
+  shifted(count, last, b, weight)
+  zeros_add_nothing(b_count, count - last, j => b(j) * weight(last + j))
+  linear(
+    count,
+    m => sum_below(last, i => a(i) * b(m - i)) * weight(m),
+    a(last),
+    m => b(m - last) * weight(m),
+  )
+  same_terms(
+    count,
+    m => sum_below(a_count, i => a(i) * b(m - i)) * weight(m),
+    m => sum_below(last, i => a(i) * b(m - i)) * weight(m) + a(last) * (b(m - last) * weight(m)),
+  )
+}

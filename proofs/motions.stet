@@ -39,13 +39,13 @@ spec fn has_lanes(point: Point, lanes: Lanes) -> Bool {
     and every i in point.count()..lane_count { lane_at(lanes, i) == 0 }
 }
 
-proof fn sum_of_lanes(point: Point, lanes: Lanes, weight: fn(Int) -> Int) {
-  require has_lanes(point, lanes)
+proof fn sum_of_lanes(point: Point, lanes: Lanes, width: Int, weight: fn(Int) -> Int) {
+  require has_lanes(point, lanes), point.count() <= width <= lane_count
 
-  claim sum_below(lane_count, i => lane_at(lanes, i) * weight(i))
+  claim sum_below(width, i => lane_at(lanes, i) * weight(i))
     == sum_below(point.count(), i => point.amount(i) * weight(i))
 
-  zeros_add_nothing(point.count(), lane_count, i => lane_at(lanes, i) * weight(i))
+  zeros_add_nothing(point.count(), width, i => lane_at(lanes, i) * weight(i))
   same_terms(point.count(), i => lane_at(lanes, i) * weight(i), i => point.amount(i) * weight(i))
 }
 
@@ -56,13 +56,84 @@ proof fn spare_lanes_add_nothing(plane: Plane, point: Point, lanes: Lanes, turn:
     sum_below(lane_count, i => lane_at(lanes, i) * plane.step(turn + i, k))
       == plane.turned(point, turn, k)
   } by {
-    sum_of_lanes(point, lanes, i => plane.step(turn + i, k))
+    sum_of_lanes(point, lanes, lane_count, i => plane.step(turn + i, k))
   }
 
   claim every k in 0..plane.degree() {
     sum_below(lane_count, i => lane_at(lanes, i) * plane.step(turn - i, k))
       == plane.mirrored(point, turn, k)
   } by {
-    sum_of_lanes(point, lanes, i => plane.step(turn - i, k))
+    sum_of_lanes(point, lanes, lane_count, i => plane.step(turn - i, k))
+  }
+}
+
+proof fn lanes_multiply(
+  plane: Plane,
+  directions: Directions,
+  a: Point,
+  b: Point,
+  x: Lanes,
+  y: Lanes,
+) {
+  require identical(directions.relation, plane.relation), has_lanes(a, x), has_lanes(b, y)
+  require a.order == plane.order(), b.order == plane.order()
+
+  spec width = directions.width()
+  claim every k in 0..plane.degree() {
+    directions.product(x, y, width, k) == plane.product(a, b, k)
+  } by {
+    prove every i in 0..width { directions.turned(y, width, i, k) == plane.turned(b, i, k) } by {
+      sum_of_lanes(b, y, width, j => plane.step(i + j, k))
+    }
+
+    same_terms(
+      width,
+      i => lane_at(x, i) * directions.turned(y, width, i, k),
+      i => lane_at(x, i) * plane.turned(b, i, k),
+    )
+    sum_of_lanes(a, x, width, i => plane.turned(b, i, k))
+  }
+}
+
+spec fn has_amounts(point: Point, amounts: [Coefficient]) -> Bool {
+  amounts.size == point.count()
+    and every k in 0..amounts.size { value_at(amounts, k) == point.amount(k) }
+}
+
+// The coefficient of z^power in the product of two points' polynomials.
+spec fn convolved(a: Point, b: Point, power: Int) -> Int {
+  sum_below(a.count(), i => a.amount(i) * b.amount(power - i))
+}
+
+proof fn slices_convolve(a: Point, b: Point, x: [Coefficient], y: [Coefficient]) {
+  require has_amounts(a, x), has_amounts(b, y)
+
+  claim every m in 0..x.size + y.size - 1 {
+    sum_below(x.size, i => value_at(x, i) * value_at(y, m - i)) == convolved(a, b, m)
+  } by {
+    same_terms(x.size, i => value_at(x, i) * value_at(y, m - i), i => a.amount(i) * b.amount(m - i))
+  }
+}
+
+proof fn polynomials_multiply(plane: Plane, a: Point, b: Point, product: [Coefficient]) {
+  require product.size == a.count() + b.count() - 1
+  require every m in 0..product.size { product[m].value() == convolved(a, b, m) }
+
+  claim every k in 0..plane.degree() {
+    sum_below(product.size, m => value_at(product, m) * plane.step(m, k)) == plane.product(a, b, k)
+  } by {
+    same_terms(
+      product.size,
+      m => value_at(product, m) * plane.step(m, k),
+      m => convolved(a, b, m) * plane.step(m, k),
+    )
+    convolution(
+      product.size,
+      a.count(),
+      b.count(),
+      i => a.amount(i),
+      j => b.amount(j),
+      m => plane.step(m, k),
+    )
   }
 }
