@@ -6,12 +6,45 @@
 import big { Integer }
 import math { tau }
 import ./relation { Order }
+import ./sums { is_within }
 
 // Each entry is within 1 of the true value times 2^bits.
 pub type Table {
   pub readonly bits: Size,
   pub readonly cosines: List<Integer>,
   pub readonly sines: List<Integer>,
+}
+
+// What the true values might be, times a table's 2^bits. Proofs have no real numbers, so a claim is
+// made for all the fractions that the table allows, among which the true values lie.
+pub spec data Truth { cosines: List<Int>, sines: List<Int>, denominator: Int }
+
+pub spec fn Truth.cosine(self, k: Int) -> Int { @cosines.get(k) else 0 }
+pub spec fn Truth.sine(self, k: Int) -> Int { @sines.get(k) else 0 }
+
+pub spec fn entry_at(entries: [Integer], k: Int) -> Int {
+  if 0 <= k < entries.size { entries[k].value() } else { 0 }
+}
+
+pub spec fn Table.allows(self, truth: Truth) -> Bool {
+  truth.denominator > 0
+    and (every k in 0..@cosines.size {
+      is_within(truth.cosine(k), truth.denominator, entry_at(@cosines, k), 1)
+    })
+    and every k in 0..@sines.size {
+      is_within(truth.sine(k), truth.denominator, entry_at(@sines, k), 1)
+    }
+}
+
+// The table that `Table.new` makes.
+pub spec fn table_of(order: Order, count: Size, bits: Size) -> Table? {
+  opaque
+  known_table(order, count, bits)
+}
+
+// To a proof, this is none if the call doesn't return.
+fn known_table(order: Order, count: Size, bits: Size) -> Table? {
+  if count <= order { Table(order, count, bits) } else { none }
 }
 
 // The complex numbers within `radius` of x + iy. All three are scaled by 2^bits.
@@ -27,6 +60,8 @@ const same_root_bits = 40
 // Makes the table for the first `count` directions.
 pub fn Table.new(order: Order, count: Size, bits: Size) -> Table {
   require count <= order
+
+  claim result.bits == bits, result.cosines.size == count, result.sines.size == count
 
   // The radius grows more slowly than order^3, and these bits keep it below the last place.
   spare = float_bits + 3 * order.bit_width()

@@ -10,17 +10,19 @@
 
 pub module
 
-part geometry, proofs/motions
+part geometry, certainty, proofs/motions, proofs/errors
 
 import big { Integer }
 import ./coefficient { Coefficient, value_at, zeros }
-import ./cosines { Table }
+import ./cosines { Table, Truth, entry_at, table_of }
 import ./estimate { Estimate }
 import ./packed { Directions, Lanes, lane_at, lane_count }
-import ./point
+import ./point { equal_exactly_when_amounts_are }
 import ./relation { Relation }
 import ./rough { WordTable }
-import ./sums { convolution, same_terms, sum_below, zeros_add_nothing }
+import ./sums {
+  convolution, error_is_bounded, is_within, same_terms, size_of, sum_below, zeros_add_nothing,
+}
 
 pub type Order = relation.Order
 pub type Point = point.Point
@@ -28,6 +30,7 @@ pub type Point = point.Point
 // The points that can be reached by unit steps in `order` evenly spaced directions. Make one and
 // keep it, since it holds tables. It never changes, so threads can share it.
 pub type Plane { relation: Relation, table: Table, word_table: WordTable, directions: Directions? }
+  claim identical(table_of(@relation.order, @relation.degree, @table.bits), @table)
   claim if @directions is some(directions) { identical(directions.relation, @relation) }
 
 // The precision of the cosines that a plane keeps. Finer ones are made for the call that needs
@@ -35,8 +38,11 @@ pub type Plane { relation: Relation, table: Table, word_table: WordTable, direct
 const kept_bits = 256
 
 pub fn Plane.new(order: Order) -> Plane {
+  claim result.order() == order
+
   relations = Relation(order)
   table = Table(order, relations.degree, kept_bits)
+  proof unfold table_of(order, relations.degree, kept_bits)
   word_table = WordTable(order, relations.degree)
   directions = Directions.of(relations)
   Plane { relation: relations, table, word_table, directions }

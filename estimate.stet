@@ -1,7 +1,9 @@
 // Coordinates that are worked out from rounded cosines, with a bound on how wrong they can be.
 
 import big { Integer }
-import ./coefficient { Coefficient }
+import ./coefficient { Coefficient, value_at }
+import ./cosines { entry_at }
+import ./sums { error_is_bounded, size_of, sum_below }
 
 // The true value is within `error` of `value`.
 pub data Estimate { value: Integer, error: Integer }
@@ -10,11 +12,15 @@ pub data Estimate { value: Integer, error: Integer }
 pub fn Estimate.of(amounts: [Coefficient], entries: [Integer]) -> Estimate {
   require amounts.size == entries.size
 
-  claim result.value.value() == dot(amounts, entries.map(entry => entry.value()))
-  claim result.error.value() == total_size(amounts)
+  claim result.value.value()
+    == sum_below(amounts.size, k => value_at(amounts, k) * entry_at(entries, k))
+  claim result.error.value() == sum_below(amounts.size, k => size_of(value_at(amounts, k)))
 
   var value = Integer.from_int(0), error = Integer.from_int(0)
   for at, amount in amounts {
+    invariant value.value() == sum_below(at, k => value_at(amounts, k) * entry_at(entries, k))
+    invariant error.value() == sum_below(at, k => size_of(value_at(amounts, k)))
+
     if amount.is_zero() { continue }
     value = value.add(amount.times_big(entries[at]))
     error = error.add(amount.to_big().abs())
@@ -27,14 +33,7 @@ pub fn Estimate.of(amounts: [Coefficient], entries: [Integer]) -> Estimate {
 pub fn Estimate.is_good_to(self, bits: Size) -> Bool { @value.abs().compare(@error.shl(bits)) > 0 }
 
 spec fn dot(amounts: [Coefficient], entries: [Int]) -> Int {
-  last = amounts.last() else return 0
-  at = amounts.size - 1
-  dot(amounts[..at], entries) + last.value() * (entries.get(at) else 0)
-}
-
-spec fn total_size(amounts: [Coefficient]) -> Int {
-  last = amounts.last() else return 0
-  total_size(amounts[..amounts.size - 1]) + max(last.value(), -last.value())
+  sum_below(amounts.size, k => value_at(amounts, k) * (entries.get(k) else 0))
 }
 
 // Whatever the true cosines are, if each entry is within 1 of its own, a good estimate has the true
@@ -60,24 +59,11 @@ pub proof fn good_estimate_has_true_sign(
     }
   }
 
-  error_is_bounded(amounts, entries.map(entry => entry.value()), numerators, denominator)
-}
-
-proof fn error_is_bounded(
-  amounts: [Coefficient],
-  entries: [Int],
-  numerators: [Int],
-  denominator: Int,
-) {
-  require amounts.size <= entries.size, numerators.size == entries.size, denominator > 0
-  require every i in 0..entries.size {
-    -denominator <= numerators[i] - denominator * entries[i] <= denominator
-  }
-
-  spec limit = denominator * total_size(amounts)
-  claim -limit <= dot(amounts, numerators) - denominator * dot(amounts, entries) <= limit
-
-  if amounts.size > 0 {
-    error_is_bounded(amounts[..amounts.size - 1], entries, numerators, denominator)
-  }
+  error_is_bounded(
+    amounts.size,
+    k => value_at(amounts, k),
+    k => entry_at(entries, k),
+    k => numerators.get(k) else 0,
+    denominator,
+  )
 }

@@ -36,12 +36,26 @@ pub data Position { x: F64, y: F64 }
 pub fn Plane.position(self, point: Point) -> Position? {
   require point.order == @order()
 
+  claim if result is some(position) {
+    @rounds_to(point, :x, position.x) and @rounds_to(point, :y, position.y)
+  } else {
+    @rounds_to(point, :x, none) or @rounds_to(point, :y, none)
+  }
+
   Position { x: try @float_coordinate(point, :x), y: try @float_coordinate(point, :y) }
 }
 
 fn Plane.float_coordinate(self, point: Point, axis: Axis) -> F64? {
+  proved require point.order == @order()
+
+  claim @rounds_to(point, axis, result)
+
   // A float has 53 bits, so an estimate with 55 good ones rounds to a neighbor of the truth.
   (value, bits) = @coordinate(point, axis, good_bits: 55) else return 0.0
+  nearest_float(value, bits)
+}
+
+fn nearest_float(value: Integer, bits: Size) -> F64? {
   value.divide_to_float(Integer.from_int(1).shl(bits))
 }
 
@@ -50,29 +64,47 @@ type Axis = x | y
 // Returns a coordinate in fixed point and how many of its bits are fraction, or none if it's zero.
 // Its relative error is under 2^-good_bits.
 fn Plane.coordinate(self, point: Point, axis: Axis, good_bits: Size) -> (Integer, Size)? {
+  proved require point.order == @order()
+
+  claim (result is none) == @is_zero_along(point, axis)
+  claim if result is some((value, bits)) {
+    @is_good_to(point, axis, value.value(), bits, good_bits)
+  }
+
   mirrored = @reflect(point, 0)
   is_zero = match axis {
     :x => point.add(mirrored).is_origin()
     :y => point == mirrored
   }
 
+  proof equal_exactly_when_amounts_are(point, mirrored)
   if is_zero { return none }
 
   var bits = @table.bits, guess = estimate_along(axis, point, @table)
 
   // allow(may-not-terminate): the value isn't 0, so it grows with the bits while the error stays.
   while not guess.is_good_to(good_bits) {
+    invariant @table_at(bits) is some(table) and covers(guess, table, point, axis)
+
     // Cosines with fewer bits than the amounts have would seldom settle it.
     bits = 2 * max(bits, guess.error.magnitude.bit_length())
     guess = estimate_along(axis, point, Table(@relation.order, @degree(), bits))
   }
 
+  proof good_estimate(self, point, axis, guess, bits, good_bits)
   (guess.value, bits)
 }
 
 fn estimate_along(axis: Axis, point: Point, table: Table) -> Estimate {
-  point.with_amounts(amounts => match axis {
-    :x => Estimate.of(amounts, table.cosines)
-    :y => Estimate.of(amounts, table.sines)
+  claim covers(result, table, point, axis)
+
+  point.with_amounts(amounts => {
+    guess = match axis {
+      :x => Estimate.of(amounts, table.cosines)
+      :y => Estimate.of(amounts, table.sines)
+    }
+
+    proof sums_cover(table, point, amounts)
+    guess
   })
 }

@@ -74,6 +74,8 @@ spec fn Relation.remainder_of(self, amounts: [Coefficient], k: Int) -> Int {
 }
 
 pub fn Relation.new(order: Order) -> Relation {
+  claim result.order == order
+
   polynomial = cyclotomic_polynomial(order)
   degree = polynomial.size - 1
   var terms = List<Term>()

@@ -79,3 +79,40 @@ pub proof fn convolution(
     m => sum_below(last, i => a(i) * b(m - i)) * weight(m) + a(last) * (b(m - last) * weight(m)),
   )
 }
+
+pub spec fn size_of(number: Int) -> Int { max(number, -number) }
+
+// The fraction is within `error` of `value`.
+pub spec fn is_within(numerator: Int, denominator: Int, value: Int, error: Int) -> Bool {
+  -denominator * error <= numerator - denominator * value <= denominator * error
+}
+
+// If each weight is off by at most 1, a weighted sum is off by at most the total of its amounts.
+pub proof fn error_is_bounded(
+  count: Int,
+  amount: fn(Int) -> Int,
+  entry: fn(Int) -> Int,
+  numerator: fn(Int) -> Int,
+  denominator: Int,
+) {
+  require count >= 0, denominator > 0
+  require every k in 0..count { is_within(numerator(k), denominator, entry(k), 1) }
+  decreases count
+
+  claim is_within(
+    sum_below(count, k => amount(k) * numerator(k)),
+    denominator,
+    sum_below(count, k => amount(k) * entry(k)),
+    sum_below(count, k => size_of(amount(k))),
+  )
+
+  if count == 0 { return }
+  last = count - 1
+  error_is_bounded(last, amount, entry, numerator, denominator)
+  prove is_within(
+    amount(last) * numerator(last),
+    denominator,
+    amount(last) * entry(last),
+    size_of(amount(last)),
+  )
+}

@@ -1,0 +1,53 @@
+// The terms in which `side` and `position` claim to be right. Nothing here is compiled.
+
+part of cyclotomic
+
+spec fn Plane.table_at(self, bits: Size) -> Table? {
+  table_of(@relation.order, @relation.degree, bits)
+}
+
+// A coordinate of the point, over the truth's denominator.
+spec fn true_coordinate(point: Point, axis: Axis, truth: Truth) -> Int {
+  match axis {
+    :x => sum_below(point.count(), k => point.amount(k) * truth.cosine(k))
+    :y => sum_below(point.count(), k => point.amount(k) * truth.sine(k))
+  }
+}
+
+// A point has no y if it's its own image in the x axis, and no x if it's that image's opposite.
+spec fn Plane.is_zero_along(self, point: Point, axis: Axis) -> Bool {
+  match axis {
+    :x => every k in 0..@degree() { point.amount(k) == -@mirrored(point, 0, k) }
+    :y => every k in 0..@degree() { point.amount(k) == @mirrored(point, 0, k) }
+  }
+}
+
+// If the table of this many bits is right, then `value` is the coordinate times 2^bits, with a
+// relative error under 2^-good_bits.
+spec fn Plane.is_good_to(
+  self,
+  point: Point,
+  axis: Axis,
+  value: Int,
+  bits: Size,
+  good_bits: Int,
+) -> Bool {
+  @table_at(bits) is some(table) and every truth: Truth {
+    if table.allows(truth) {
+      size_of(true_coordinate(point, axis, truth) - truth.denominator * value)
+          * big.power(2, good_bits)
+        < truth.denominator * size_of(value)
+    }
+  }
+}
+
+// The float is 0.0 for a coordinate of 0, and otherwise is rounded from 55 good bits.
+spec fn Plane.rounds_to(self, point: Point, axis: Axis, float: F64?) -> Bool {
+  if @is_zero_along(point, axis) { return float == 0.0 }
+  any bits: Size {
+    any value: Integer {
+      @is_good_to(point, axis, value.value(), bits, 55)
+        and identical(float, nearest_float(value, bits))
+    }
+  }
+}
