@@ -51,3 +51,27 @@ spec fn Plane.rounds_to(self, point: Point, axis: Axis, float: F64?) -> Bool {
     }
   }
 }
+
+// The cross product of two vectors, which is positive if `b` is to the left of `a`.
+spec fn true_cross(a: Point, b: Point, truth: Truth) -> Int {
+  true_coordinate(a, :x, truth) * true_coordinate(b, :y, truth)
+    - true_coordinate(a, :y, truth) * true_coordinate(b, :x, truth)
+}
+
+// Some table leaves no doubt that the cross product has this sign, whether that's worked out from
+// the vectors' coordinates or as the height of one exact point.
+spec fn Plane.turns(self, a: Point, b: Point, sign: Int) -> Bool {
+  @cross_has_sign(a, b, sign) or any bits: Size { @height_has_sign(@leveled(a, b), bits, sign) }
+}
+
+spec fn Plane.cross_has_sign(self, a: Point, b: Point, sign: Int) -> Bool {
+  @table_at(rough.bits) is some(table) and every truth: Truth {
+    if table.allows(truth) { sign * true_cross(a, b, truth) > 0 }
+  }
+}
+
+spec fn Plane.height_has_sign(self, point: Point, bits: Size, sign: Int) -> Bool {
+  @table_at(bits) is some(table) and every truth: Truth {
+    if table.allows(truth) { sign * true_coordinate(point, :y, truth) > 0 }
+  }
+}

@@ -31,6 +31,7 @@ pub type Point = point.Point
 // keep it, since it holds tables. It never changes, so threads can share it.
 pub type Plane { relation: Relation, table: Table, word_table: WordTable, directions: Directions? }
   claim identical(table_of(@relation.order, @relation.degree, @table.bits), @table)
+  claim identical(table_of(@relation.order, @relation.degree, rough.bits), @word_table.table)
   claim if @directions is some(directions) { identical(directions.relation, @relation) }
 
 // The precision of the cosines that a plane keeps. Finer ones are made for the call that needs

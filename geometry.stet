@@ -10,22 +10,49 @@ pub type Side = left | collinear | right
 pub fn Plane.side(self, from: Point, to: Point, point: Point) -> Side {
   require from.order == @order(), to.order == @order(), point.order == @order()
 
+  claim match result {
+    :left => @turns(to.sub(from), point.sub(from), 1)
+    :right => @turns(to.sub(from), point.sub(from), -1)
+    :collinear => @is_zero_along(@leveled(to.sub(from), point.sub(from)), :y)
+  }
+
   (along, toward) = (to.sub(from), point.sub(from))
   if @locate(along) is some(a) and @locate(toward) is some(b) {
     if rough.is_left_turn(a, b) is some(is_left) {
+      proof first_try_is_right(self, along, toward, a, b)
       return if is_left { :left } else { :right }
     }
   }
 
-  // Multiplying by the line's mirror image turns the line to face east, so its left is then up.
-  turned = @mul(@reflect(along, 0), toward)
-  (height, _) = @coordinate(turned, :y, good_bits: 0) else return :collinear
+  turned = @leveled(along, toward)
+  (height, _bits) = @coordinate(turned, :y, good_bits: 0) else return :collinear
+  proof good_height_has_true_sign(self, turned, height.value(), _bits)
   if height.sign() > 0 { :left } else { :right }
 }
 
+// Multiplying by the line's mirror image turns the line to face east, so its left is then up. The
+// result's y is the cross product of the two vectors.
+inline fn Plane.leveled(self, along: Point, toward: Point) -> Point {
+  claim result.order == @order()
+  claim every k in 0..@degree() { result.amount(k) == @product(@reflect(along, 0), toward, k) }
+
+  @mul(@reflect(along, 0), toward)
+}
+
 inline fn Plane.locate(self, point: Point) -> rough.Vector? {
-  if point.lanes() is some(lanes) { return @word_table.locate_lanes(lanes) }
-  point.with_amounts(amounts => @word_table.locate(amounts))
+  proved require point.order == @order()
+
+  claim if result is some(vector) { holds(vector, @word_table.table, point) }
+
+  if point.lanes() is some(lanes) {
+    proof lanes_cover(@word_table.table, point, lanes)
+    return @word_table.locate_lanes(lanes)
+  }
+
+  point.with_amounts(amounts => {
+    proof sums_cover(@word_table.table, point, amounts)
+    @word_table.locate(amounts)
+  })
 }
 
 pub data Position { x: F64, y: F64 }

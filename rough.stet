@@ -2,12 +2,13 @@
 // and those whose coefficients are large.
 
 import big { Integer }
-import ./coefficient { Coefficient }
-import ./cosines { Table }
-import ./packed { Lanes, lane_count }
+import ./coefficient { Coefficient, value_at }
+import ./cosines { Table, entry_at, table_of }
+import ./packed { Lanes, lane_at, lane_count }
 import ./relation { Order }
+import ./sums { is_within, product_error, sign_is_kept, size_of, spread, sum_below }
 
-const bits = 30
+pub const bits = 30
 
 // Amounts that add up to no more than this, times entries of `bits` bits, add up within an Int.
 const max_total = 1 << 31
@@ -17,18 +18,36 @@ type Coordinate = Int where -(1 << 62) <= it <= 1 << 62
 type Error = Int where 0 <= it <= max_total
 
 // Each true coordinate, times 2^bits, is within `error` of the one here.
-pub type Vector { x: Coordinate, y: Coordinate, error: Error }
+pub type Vector {
+  pub readonly x: Coordinate,
+  pub readonly y: Coordinate,
+  pub readonly error: Error,
+}
 
 // The lists are padded with zeros, to have an entry for every lane.
-pub type WordTable { cosines: List<Entry>, sines: List<Entry> }
-  where cosines.size >= lane_count and sines.size == cosines.size
+pub type WordTable {
+  cosines: List<Entry>,
+  sines: List<Entry>,
+  pub readonly table: ProofOnly<Table>,
+} where cosines.size >= lane_count and sines.size == cosines.size
+  claim every k in 0..@cosines.size { @cosines[k] == entry_at(@table.cosines, k) }
+  claim every k in 0..@sines.size { @sines[k] == entry_at(@table.sines, k) }
 
 pub fn WordTable.new(order: Order, degree: Size) -> WordTable {
+  claim identical(table_of(order, degree, bits), result.table)
+  claim result.table.cosines.size == degree, result.table.sines.size == degree
+
   table = Table(order, degree, bits)
-  WordTable { cosines: entries(table.cosines), sines: entries(table.sines) }
+  WordTable {
+    cosines: entries(table.cosines),
+    sines: entries(table.sines),
+    table: proof_only(table),
+  }
 }
 
 fn entries(numbers: [Integer]) -> List<Entry> {
+  claim every k in 0..result.size { result[k] == entry_at(numbers, k) }
+
   var words = List<Entry>()
   for number in numbers {
     words.push(i32(number.to_int() else panic("a cosine is at most 1")))
@@ -39,6 +58,10 @@ fn entries(numbers: [Integer]) -> List<Entry> {
 }
 
 pub simd fn WordTable.locate_lanes(self, lanes: Lanes) -> Vector {
+  claim result.x == sum_below(lane_count, k => lane_at(lanes, k) * entry_at(@table.cosines, k))
+  claim result.y == sum_below(lane_count, k => lane_at(lanes, k) * entry_at(@table.sines, k))
+  claim result.error == sum_below(lane_count, k => size_of(lane_at(lanes, k)))
+
   var x = 0, y = 0, error = 0
   for k in 0..lane_count {
     x += Int(lanes[k]) * @cosines[k]
@@ -53,8 +76,18 @@ pub simd fn WordTable.locate_lanes(self, lanes: Lanes) -> Vector {
 pub fn WordTable.locate(self, amounts: [Coefficient]) -> Vector? {
   require amounts.size <= @cosines.size
 
+  claim if result is some(vector) {
+    vector.x == sum_below(amounts.size, k => value_at(amounts, k) * entry_at(@table.cosines, k))
+      and vector.y == sum_below(amounts.size, k => value_at(amounts, k) * entry_at(@table.sines, k))
+      and vector.error == sum_below(amounts.size, k => size_of(value_at(amounts, k)))
+  }
+
   var x = 0, y = 0, error = 0
   for k, amount in amounts {
+    invariant x == sum_below(k, i => value_at(amounts, i) * entry_at(@table.cosines, i))
+    invariant y == sum_below(k, i => value_at(amounts, i) * entry_at(@table.sines, i))
+    invariant error == sum_below(k, i => size_of(value_at(amounts, i)))
+
     word = try amount.to_int()
     room = max_total - error
     if not (-room <= word <= room) { return none }
@@ -76,16 +109,33 @@ pub fn is_left_turn(a: Vector, b: Vector) -> Bool? {
   if cross > error { true } else if cross < -error { false } else { none }
 }
 
-spec fn Vector.allows(self, x: Int, y: Int) -> Bool {
-  @x - @error <= x <= @x + @error and @y - @error <= y <= @y + @error
+pub spec fn Vector.allows(self, x: Int, y: Int, denominator: Int) -> Bool {
+  is_within(x, denominator, @x, @error) and is_within(y, denominator, @y, @error)
 }
 
-// An answer holds for every pair of vectors within the errors. The cross product is linear in each
-// coordinate, so its extremes are at whole numbers, and this covers the real ones between them too.
-pub proof fn answer_holds_within_errors(a: Vector, b: Vector, ax: Int, ay: Int, bx: Int, by: Int) {
-  require a.allows(ax, ay), b.allows(bx, by)
+// An answer holds for every pair of vectors within the errors, whose coordinates may be fractions.
+pub proof fn answer_holds_within_errors(
+  a: Vector,
+  b: Vector,
+  ax: Int,
+  ay: Int,
+  bx: Int,
+  by: Int,
+  denominator: Int,
+) {
+  require denominator > 0, a.allows(ax, ay, denominator), b.allows(bx, by, denominator)
 
   claim if is_left_turn(a, b) is some(is_left) {
     if is_left { ax * by - ay * bx > 0 } else { ax * by - ay * bx < 0 }
   }
+
+  product_error(ax, by, denominator, a.x, a.error, b.y, b.error)
+  product_error(ay, bx, denominator, a.y, a.error, b.x, b.error)
+  cross = a.x * b.y - a.y * b.x
+  error = spread(a.x, a.error, b.y, b.error) + spread(a.y, a.error, b.x, b.error)
+  prove if is_left_turn(a, b) is some(is_left) {
+    if is_left { cross > error } else { cross < -error }
+  }
+
+  sign_is_kept(ax * by - ay * bx, denominator * denominator, cross, error)
 }

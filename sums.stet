@@ -116,3 +116,42 @@ pub proof fn error_is_bounded(
     size_of(amount(last)),
   )
 }
+
+// How far `a * b` can move, if each factor moves by its error.
+pub spec fn spread(a: Int, a_error: Int, b: Int, b_error: Int) -> Int {
+  a_error * size_of(b) + b_error * size_of(a) + a_error * b_error
+}
+
+proof fn product_size(a: Int, a_limit: Int, b: Int, b_limit: Int) {
+  require -a_limit <= a <= a_limit, -b_limit <= b <= b_limit
+
+  claim -a_limit * b_limit <= a * b <= a_limit * b_limit
+}
+
+pub proof fn product_error(
+  x: Int,
+  y: Int,
+  denominator: Int,
+  a: Int,
+  a_error: Int,
+  b: Int,
+  b_error: Int,
+) {
+  require denominator > 0,
+    is_within(x, denominator, a, a_error),
+    is_within(y, denominator, b, b_error)
+
+  claim is_within(x * y, denominator * denominator, a * b, spread(a, a_error, b, b_error))
+
+  (x_off, y_off) = (x - denominator * a, y - denominator * b)
+  product_size(x_off, denominator * a_error, denominator * b, denominator * size_of(b))
+  product_size(y_off, denominator * b_error, denominator * a, denominator * size_of(a))
+  product_size(x_off, denominator * a_error, y_off, denominator * b_error)
+}
+
+pub proof fn sign_is_kept(numerator: Int, denominator: Int, value: Int, error: Int) {
+  require denominator > 0, is_within(numerator, denominator, value, error)
+
+  claim if value > error { numerator > 0 }
+  claim if value < -error { numerator < 0 }
+}

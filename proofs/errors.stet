@@ -120,3 +120,67 @@ proof fn good_estimate(
     }
   }
 }
+
+proof fn good_height_has_true_sign(plane: Plane, point: Point, height: Int, bits: Size) {
+  require plane.is_good_to(point, :y, height, bits, 0)
+
+  claim if height > 0 {
+    plane.height_has_sign(point, bits, 1)
+  } else {
+    plane.height_has_sign(point, bits, -1)
+  }
+}
+
+spec fn holds(vector: rough.Vector, table: Table, point: Point) -> Bool {
+  encloses(vector.x, vector.error, table, point, :x)
+    and encloses(vector.y, vector.error, table, point, :y)
+}
+
+proof fn lanes_cover(table: Table, point: Point, lanes: Lanes) {
+  require has_lanes(point, lanes),
+    table.cosines.size == point.count(),
+    table.sines.size == point.count()
+
+  spec error = sum_below(lane_count, k => size_of(lane_at(lanes, k)))
+  spec x = sum_below(lane_count, k => lane_at(lanes, k) * entry_at(table.cosines, k))
+  spec y = sum_below(lane_count, k => lane_at(lanes, k) * entry_at(table.sines, k))
+  claim encloses(x, error, table, point, :x), encloses(y, error, table, point, :y)
+
+  sums_enclose(table, point)
+  sum_of_lanes(point, lanes, lane_count, k => entry_at(table.cosines, k))
+  sum_of_lanes(point, lanes, lane_count, k => entry_at(table.sines, k))
+  zeros_add_nothing(point.count(), lane_count, k => size_of(lane_at(lanes, k)))
+  same_terms(point.count(), k => size_of(lane_at(lanes, k)), k => size_of(point.amount(k)))
+}
+
+proof fn first_try_is_right(
+  plane: Plane,
+  along: Point,
+  toward: Point,
+  a: rough.Vector,
+  b: rough.Vector,
+) {
+  spec table = plane.word_table.table
+
+  require holds(a, table, along), holds(b, table, toward)
+
+  claim if rough.is_left_turn(a, b) is some(is_left) {
+    plane.cross_has_sign(along, toward, if is_left { 1 } else { -1 })
+  }
+
+  if rough.is_left_turn(a, b) is some(is_left) {
+    prove every truth: Truth {
+      if table.allows(truth) {
+        if is_left {
+          true_cross(along, toward, truth) > 0
+        } else {
+          true_cross(along, toward, truth) < 0
+        }
+      }
+    } by {
+      (ax, ay) = (true_coordinate(along, :x, truth), true_coordinate(along, :y, truth))
+      (bx, by) = (true_coordinate(toward, :x, truth), true_coordinate(toward, :y, truth))
+      rough.answer_holds_within_errors(a, b, ax, ay, bx, by, truth.denominator)
+    }
+  }
+}
