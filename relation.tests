@@ -41,6 +41,14 @@ test "the polynomials of an order's divisors multiply to x^order - 1" {
   }
 }
 
+// The proofs take a relation's terms as they find them.
+test "a relation reduces its own polynomial to nothing" {
+  for order in 1..=420 {
+    relation = Relation(order)
+    expect relation.reduce(cyclotomic_polynomial(order), i => i) == zeros(relation.degree)
+  }
+}
+
 test "every regular polygon reduces to nothing, wherever it starts" {
   for order in range_of_orders() {
     relation = Relation(order)

@@ -28,8 +28,12 @@ pub proof fn only_term(count: Int, at: Int, f: fn(Int) -> Int) {
 }
 
 pub proof fn linear(count: Int, f: fn(Int) -> Int, factor: Int, g: fn(Int) -> Int) {
+  decreases max(count, 0)
+
   claim sum_below(count, i => f(i) + factor * g(i))
     == sum_below(count, f) + factor * sum_below(count, g)
+
+  if count > 0 { linear(count - 1, f, factor, g) }
 }
 
 proof fn shifted(count: Int, shift: Int, b: fn(Int) -> Int, weight: fn(Int) -> Int) {
@@ -154,4 +158,53 @@ pub proof fn sign_is_kept(numerator: Int, denominator: Int, value: Int, error: I
 
   claim if value > error { numerator > 0 }
   claim if value < -error { numerator < 0 }
+}
+
+proof fn swap_order(
+  rows: Int,
+  columns: Int,
+  a: fn(Int) -> Int,
+  matrix: fn(Int, Int) -> Int,
+  b: fn(Int) -> Int,
+) {
+  require rows >= 0, columns >= 0
+  decreases rows
+
+  claim sum_below(columns, j => sum_below(rows, i => a(i) * matrix(i, j)) * b(j))
+    == sum_below(rows, i => a(i) * sum_below(columns, j => matrix(i, j) * b(j)))
+
+  if rows == 0 { return }
+  last = rows - 1
+  swap_order(last, columns, a, matrix, b)
+  linear(
+    columns,
+    j => sum_below(last, i => a(i) * matrix(i, j)) * b(j),
+    a(last),
+    j => matrix(last, j) * b(j),
+  )
+  same_terms(
+    columns,
+    j => sum_below(rows, i => a(i) * matrix(i, j)) * b(j),
+    j => sum_below(last, i => a(i) * matrix(i, j)) * b(j) + a(last) * (matrix(last, j) * b(j)),
+  )
+}
+
+// (a M) b = a (M b), where `left` is a M and `right` is M b.
+pub proof fn regroup(
+  count: Int,
+  a: fn(Int) -> Int,
+  matrix: fn(Int, Int) -> Int,
+  b: fn(Int) -> Int,
+  left: fn(Int) -> Int,
+  right: fn(Int) -> Int,
+) {
+  require count >= 0
+  require every j in 0..count { left(j) == sum_below(count, i => a(i) * matrix(i, j)) }
+  require every i in 0..count { right(i) == sum_below(count, j => matrix(i, j) * b(j)) }
+
+  claim sum_below(count, j => left(j) * b(j)) == sum_below(count, i => a(i) * right(i))
+
+  swap_order(count, count, a, matrix, b)
+  same_terms(count, j => left(j) * b(j), j => sum_below(count, i => a(i) * matrix(i, j)) * b(j))
+  same_terms(count, i => a(i) * right(i), i => a(i) * sum_below(count, j => matrix(i, j) * b(j)))
 }

@@ -137,3 +137,16 @@ proof fn polynomials_multiply(plane: Plane, a: Point, b: Point, product: [Coeffi
     )
   }
 }
+
+pub proof fn Plane.steps_repeat(self, turn: Int, offset: Int, k: Int) {
+  claim @step(turn.floor_mod(@order()) + offset, k) == @step(turn + offset, k)
+
+  relation.steps_repeat(@relation, turn, offset, k)
+}
+
+// A step in one of the first directions is stored as just that step.
+pub proof fn Plane.first_steps_are_stored(self, direction: Int, k: Int) {
+  require 0 <= direction < @degree()
+
+  claim @step(direction, k) == if direction == k { 1 } else { 0 }
+}

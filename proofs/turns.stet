@@ -1,0 +1,159 @@
+// Why one rotation after another is a rotation by their sum.
+
+part of proved
+
+spec fn is_turned(plane: Plane, start: Point, steps: Int, end: Point) -> Bool {
+  every k in 0..plane.degree() { end.amount(k) == plane.turned(start, steps, k) }
+}
+
+proof fn whole_turn_changes_nothing(plane: Plane, point: Point, steps: Int) {
+  require point.order == plane.order()
+
+  claim if steps.floor_mod(plane.order()) == 0 { is_turned(plane, point, steps, point) }
+
+  if steps.floor_mod(plane.order()) != 0 { return }
+  prove every k in 0..plane.degree() { point.amount(k) == plane.turned(point, steps, k) } by {
+    prove every i in 0..plane.degree() {
+      plane.step(steps + i, k) == if i == k { 1 } else { 0 }
+    } by {
+      plane.steps_repeat(steps, i, k)
+      plane.first_steps_are_stored(i, k)
+    }
+
+    only_term(plane.degree(), k, i => point.amount(i) * plane.step(steps + i, k))
+  }
+}
+
+proof fn unit_follows_on(plane: Plane, direction: Int, unit: Point) {
+  require unit.order == plane.order()
+  require every k in 0..plane.degree() { unit.amount(k) == plane.step(direction, k) }
+  require every k in 0..plane.degree() { plane.turned(unit, 1, k) == plane.step(direction + 1, k) }
+
+  claim follows_on(plane, direction, 1)
+
+  prove every k in 0..plane.degree() {
+    sum_below(plane.degree(), i => plane.step(direction, i) * plane.step(1 + i, k))
+      == plane.turned(unit, 1, k)
+  } by {
+    same_terms(
+      plane.degree(),
+      i => plane.step(direction, i) * plane.step(1 + i, k),
+      i => unit.amount(i) * plane.step(1 + i, k),
+    )
+  }
+}
+
+// Coefficient k of one step, when its stored form is turned.
+spec fn turned_step(plane: Plane, direction: Int, steps: Int, k: Int) -> Int {
+  sum_below(plane.degree(), i => plane.step(direction, i) * plane.step(steps + i, k))
+}
+
+proof fn any_step_turns_by_one(plane: Plane, direction: Int, k: Int) {
+  require steps_follow_on(plane), 0 <= k < plane.degree()
+
+  claim turned_step(plane, direction, 1, k) == plane.step(direction + 1, k)
+
+  within = direction.floor_mod(plane.order())
+  prove follows_on(plane, within, 1)
+  prove every i in 0..plane.degree() { plane.step(within, i) == plane.step(direction, i) } by {
+    plane.steps_repeat(direction, 0, i)
+  }
+
+  same_terms(
+    plane.degree(),
+    i => plane.step(direction, i) * plane.step(1 + i, k),
+    i => plane.step(within, i) * plane.step(1 + i, k),
+  )
+  plane.steps_repeat(direction, 1, k)
+}
+
+proof fn any_step_turns_forward(plane: Plane, direction: Int, steps: Int, k: Int) {
+  require steps_follow_on(plane), steps >= 0, 0 <= k < plane.degree()
+  decreases steps
+
+  claim turned_step(plane, direction, steps, k) == plane.step(direction + steps, k)
+
+  degree = plane.degree()
+  if steps == 0 {
+    prove every i in 0..degree {
+      plane.step(steps + i, k) == if i == k { 1 } else { 0 }
+    } by {
+      plane.first_steps_are_stored(i, k)
+    }
+
+    only_term(degree, k, i => plane.step(direction, i) * plane.step(steps + i, k))
+    return
+  }
+
+  fewer = steps - 1
+  prove every j in 0..degree {
+    turned_step(plane, direction, fewer, j) == plane.step(direction + fewer, j)
+  } by {
+    any_step_turns_forward(plane, direction, fewer, j)
+  }
+
+  prove every i in 0..degree {
+    turned_step(plane, fewer + i, 1, k) == plane.step(steps + i, k)
+  } by {
+    any_step_turns_by_one(plane, fewer + i, k)
+  }
+
+  regroup(
+    degree,
+    i => plane.step(direction, i),
+    (i, j) => plane.step(fewer + i, j),
+    j => plane.step(1 + j, k),
+    j => plane.step(direction + fewer, j),
+    i => plane.step(steps + i, k),
+  )
+  any_step_turns_by_one(plane, direction + fewer, k)
+}
+
+proof fn any_step_turns(plane: Plane, direction: Int, steps: Int, k: Int) {
+  require steps_follow_on(plane), 0 <= k < plane.degree()
+
+  claim turned_step(plane, direction, steps, k) == plane.step(direction + steps, k)
+
+  within = steps.floor_mod(plane.order())
+  any_step_turns_forward(plane, direction, within, k)
+  prove every i in 0..plane.degree() { plane.step(within + i, k) == plane.step(steps + i, k) } by {
+    plane.steps_repeat(steps, i, k)
+  }
+
+  same_terms(
+    plane.degree(),
+    i => plane.step(direction, i) * plane.step(steps + i, k),
+    i => plane.step(direction, i) * plane.step(within + i, k),
+  )
+  plane.steps_repeat(steps, direction, k)
+}
+
+proof fn turns_add_up(plane: Plane, start: Point, first: Int, middle: Point, second: Int) {
+  require start.order == plane.order(), middle.order == plane.order()
+
+  claim if steps_follow_on(plane) and is_turned(plane, start, first, middle) {
+    every k in 0..plane.degree() {
+      plane.turned(middle, second, k) == plane.turned(start, first + second, k)
+    }
+  }
+
+  if not (steps_follow_on(plane) and is_turned(plane, start, first, middle)) { return }
+  prove every k in 0..plane.degree() {
+    plane.turned(middle, second, k) == plane.turned(start, first + second, k)
+  } by {
+    prove every i in 0..plane.degree() {
+      turned_step(plane, first + i, second, k) == plane.step(first + second + i, k)
+    } by {
+      any_step_turns(plane, first + i, second, k)
+    }
+
+    regroup(
+      plane.degree(),
+      i => start.amount(i),
+      (i, j) => plane.step(first + i, j),
+      j => plane.step(second + j, k),
+      j => middle.amount(j),
+      i => plane.step(first + second + i, k),
+    )
+  }
+}

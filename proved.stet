@@ -1,0 +1,106 @@
+// Rules about several calls, proved from the claims of each. No caller needs to import this.
+
+part proofs/turns
+
+import ./cyclotomic { Order, Plane, Point }
+import ./point as points
+import ./sums { only_term, regroup, same_terms, sum_below }
+
+// A full turn, made of any rotations at all, restores any point of a plane whose steps follow on.
+pub fn rotate_by_each(plane: Plane, start: Point, turns: [Int]) -> Point {
+  require start.order == plane.order()
+
+  claim if steps_follow_on(plane) and turns.sum().floor_mod(plane.order()) == 0 { result == start }
+
+  var point = copy start
+  proof whole_turn_changes_nothing(plane, start, 0)
+  for done, steps in turns {
+    invariant point.order == plane.order()
+    invariant if steps_follow_on(plane) { is_turned(plane, start, turns[..done].sum(), point) }
+
+    proof turns_add_up(plane, start, turns[..done].sum(), point, steps)
+    point = plane.rotate(point, steps)
+  }
+
+  proof whole_turn_changes_nothing(plane, start, turns.sum())
+  proof points.equal_exactly_when_amounts_are(point, start)
+  point
+}
+
+// Turning each step by one gives the next. That's so because the polynomial divides z^order - 1,
+// which isn't proved for all orders.
+spec fn steps_follow_on(plane: Plane) -> Bool {
+  every direction in 0..plane.order() { follows_on(plane, direction, 1) }
+}
+
+spec fn follows_on(plane: Plane, direction: Int, steps: Int) -> Bool {
+  every k in 0..plane.degree() {
+    sum_below(plane.degree(), i => plane.step(direction, i) * plane.step(steps + i, k))
+      == plane.step(direction + steps, k)
+  }
+}
+
+fn try_every_step(plane: Plane) -> Bool {
+  claim if result { steps_follow_on(plane) }
+
+  for direction in 0..plane.order() {
+    invariant every earlier in 0..direction { follows_on(plane, earlier, 1) }
+
+    unit = plane.unit(direction)
+    if plane.rotate(unit, 1) != plane.unit(direction + 1) { return false }
+    proof unit_follows_on(plane, direction, unit)
+  }
+
+  true
+}
+
+// To a proof, this is none if the call doesn't return.
+fn known_plane(order: Order) -> Plane? { Plane(order) }
+
+spec fn order_follows_on(order: Order) -> Bool {
+  known_plane(order) is some(plane) and steps_follow_on(plane)
+}
+
+type Tried { last: u32 }
+  claim every order in 1..Int(@last) + 1 { order_follows_on(order) }
+
+fn try_orders(limit: u32) -> Tried {
+  var last: u32 = 0
+  while last < limit and try_every_step(Plane(last + 1)) {
+    invariant every order in 1..Int(last) + 1 { order_follows_on(order) }
+
+    last += 1
+  }
+
+  Tried { last }
+}
+
+// The compiler works this out, so a proof knows how far it got.
+const tried: Tried = try_orders(60)
+
+// For these orders, the rule about a full turn has no condition.
+pub proof fn steps_follow_on_in_small_planes(order: Order) {
+  require order <= 60
+
+  claim steps_follow_on(Plane(order))
+
+  prove order <= tried.last
+
+  was_tried(tried, order)
+}
+
+proof fn was_tried(orders: Tried, order: Order) {
+  require order <= orders.last
+
+  claim order_follows_on(order)
+}
+
+pub proof fn lifting_into_its_own_plane_moves_no_point(plane: Plane, point: Point) {
+  require point.order == plane.order()
+
+  claim if plane.lift(point) returns lifted { lifted == point }
+
+  whole_turn_changes_nothing(plane, point, 0)
+  prove plane.order() / point.order == 1
+  if plane.lift(point) returns some(lifted) { points.equal_exactly_when_amounts_are(lifted, point) }
+}

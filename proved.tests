@@ -1,0 +1,10 @@
+test "steps follow on in larger planes than the compiler tries" {
+  for order in tried.last + 1..=420 { expect try_every_step(Plane(order)) }
+}
+
+test "a full turn restores a point, and part of one doesn't" {
+  plane = Plane(23)
+  start = plane.point(List.filled_by(22, k => k * k - 7))
+  expect rotate_by_each(plane, start, [5, -2, 20]) == start
+  expect rotate_by_each(plane, start, [5, -2, 19]) != start
+}
