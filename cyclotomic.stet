@@ -43,7 +43,6 @@ pub fn Plane.new(order: Order) -> Plane {
 
   relations = Relation(order)
   table = Table(order, relations.degree, kept_bits)
-  proof unfold table_of(order, relations.degree, kept_bits)
   word_table = WordTable(order, relations.degree)
   directions = Directions.of(relations)
   Plane { relation: relations, table, word_table, directions }
@@ -141,7 +140,6 @@ fn polynomial_product(a: [Coefficient], b: [Coefficient]) -> List<Coefficient> {
 
   var product = zeros(a.size + b.size - 1)
   for i, x in a {
-    invariant product.size == a.size + b.size - 1
     invariant every m in 0..product.size {
       product[m].value() == sum_below(i, at => value_at(a, at) * value_at(b, m - at))
     }
@@ -149,7 +147,6 @@ fn polynomial_product(a: [Coefficient], b: [Coefficient]) -> List<Coefficient> {
     if x.is_zero() { continue }
     spec before = product
     for j, y in b {
-      invariant product.size == before.size
       invariant every m in 0..product.size {
         product[m].value()
           == before[m].value() + if m - i < j { x.value() * value_at(b, m - i) } else { 0 }

@@ -13,9 +13,7 @@ pub fn rotate_by_each(plane: Plane, start: Point, turns: [Int]) -> Point {
   claim if steps_follow_on(plane) and turns.sum().floor_mod(plane.order()) == 0 { result == start }
 
   var point = copy start
-  proof whole_turn_changes_nothing(plane, start, 0)
   for done, steps in turns {
-    invariant point.order == plane.order()
     invariant if steps_follow_on(plane) { is_turned(plane, start, turns[..done].sum(), point) }
 
     proof turns_add_up(plane, start, turns[..done].sum(), point, steps)
@@ -44,8 +42,6 @@ fn try_every_step(plane: Plane) -> Bool {
   claim if result { steps_follow_on(plane) }
 
   for direction in 0..plane.order() {
-    invariant every earlier in 0..direction { follows_on(plane, earlier, 1) }
-
     unit = plane.unit(direction)
     if plane.rotate(unit, 1) != plane.unit(direction + 1) { return false }
     proof unit_follows_on(plane, direction, unit)
@@ -66,11 +62,7 @@ type Tried { last: u32 }
 
 fn try_orders(limit: u32) -> Tried {
   var last: u32 = 0
-  while last < limit and try_every_step(Plane(last + 1)) {
-    invariant every order in 1..Int(last) + 1 { order_follows_on(order) }
-
-    last += 1
-  }
+  while last < limit and try_every_step(Plane(last + 1)) { last += 1 }
 
   Tried { last }
 }

@@ -7,7 +7,7 @@
 part proofs/reduction
 
 import ./coefficient { Coefficient, value_at, zeros }
-import ./sums { one_term_differs, only_term, same_terms, sum_below, zeros_add_nothing }
+import ./sums { one_term_differs, only_term, same_terms, sum_below }
 
 // The number of equal parts in a turn. A point keeps it in 32 bits.
 pub type Order = Int where 1 <= it < 1 << 32

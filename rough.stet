@@ -6,7 +6,7 @@ import ./coefficient { Coefficient, value_at }
 import ./cosines { Table, entry_at, table_of }
 import ./packed { Lanes, lane_at, lane_count }
 import ./relation { Order }
-import ./sums { is_within, product_error, sign_is_kept, size_of, spread, sum_below }
+import ./sums { is_within, product_error, size_of, spread, sum_below }
 
 pub const bits = 30
 
@@ -136,6 +136,4 @@ pub proof fn answer_holds_within_errors(
   prove if is_left_turn(a, b) is some(is_left) {
     if is_left { cross > error } else { cross < -error }
   }
-
-  sign_is_kept(ax * by - ay * bx, denominator * denominator, cross, error)
 }

@@ -43,11 +43,7 @@ proof fn shifted(count: Int, shift: Int, b: fn(Int) -> Int, weight: fn(Int) -> I
   claim sum_below(count, m => b(m - shift) * weight(m))
     == sum_below(count - shift, j => b(j) * weight(shift + j))
 
-  if count > shift {
-    shifted(count - 1, shift, b, weight)
-  } else {
-    zeros_add_nothing(0, count, m => b(m - shift) * weight(m))
-  }
+  if count > shift { shifted(count - 1, shift, b, weight) }
 }
 
 // The terms of a product of polynomials can be added up by their powers, or by their factors.
@@ -151,13 +147,6 @@ pub proof fn product_error(
   product_size(x_off, denominator * a_error, denominator * b, denominator * size_of(b))
   product_size(y_off, denominator * b_error, denominator * a, denominator * size_of(a))
   product_size(x_off, denominator * a_error, y_off, denominator * b_error)
-}
-
-pub proof fn sign_is_kept(numerator: Int, denominator: Int, value: Int, error: Int) {
-  require denominator > 0, is_within(numerator, denominator, value, error)
-
-  claim if value > error { numerator > 0 }
-  claim if value < -error { numerator < 0 }
 }
 
 proof fn swap_order(

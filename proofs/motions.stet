@@ -10,12 +10,6 @@ proof fn whole_turns_drop_out(plane: Plane, point: Point, steps: Int) {
     prove every i in 0..point.count() { plane.step(turn + i, k) == plane.step(steps + i, k) } by {
       relation.steps_repeat(plane.relation, steps, i, k)
     }
-
-    same_terms(
-      point.count(),
-      i => point.amount(i) * plane.step(turn + i, k),
-      i => point.amount(i) * plane.step(steps + i, k),
-    )
   }
 
   claim every k in 0..plane.degree() {
@@ -138,15 +132,8 @@ proof fn polynomials_multiply(plane: Plane, a: Point, b: Point, product: [Coeffi
   }
 }
 
-pub proof fn Plane.steps_repeat(self, turn: Int, offset: Int, k: Int) {
+internal proof fn Plane.steps_repeat(self, turn: Int, offset: Int, k: Int) {
   claim @step(turn.floor_mod(@order()) + offset, k) == @step(turn + offset, k)
 
   relation.steps_repeat(@relation, turn, offset, k)
-}
-
-// A step in one of the first directions is stored as just that step.
-pub proof fn Plane.first_steps_are_stored(self, direction: Int, k: Int) {
-  require 0 <= direction < @degree()
-
-  claim @step(direction, k) == if direction == k { 1 } else { 0 }
 }

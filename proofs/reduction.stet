@@ -12,9 +12,7 @@ spec fn is_raised(before: [Coefficient], after: [Coefficient], at: Int, amount: 
 proof fn nothing_leaves_nothing(relation: Relation, amounts: [Coefficient]) {
   require every amount in amounts { amount.value() == 0 }
 
-  claim every k in 0..relation.degree { relation.remainder_of(amounts, k) == 0 } by {
-    zeros_add_nothing(0, amounts.size, i => value_at(amounts, i) * relation.remainder(i, k))
-  }
+  claim every k in 0..relation.degree { relation.remainder_of(amounts, k) == 0 }
 }
 
 proof fn raises_remainder(
@@ -77,9 +75,6 @@ proof fn adds_a_term(
   claim every k in 0..relation.degree {
     relation.remainder_of(after, k) - leading * relation.replaced(done + 1, shift, k)
       == relation.remainder_of(before, k) - leading * relation.replaced(done, shift, k)
-  } by {
-    part = term.amount.value() * relation.remainder(shift + term.direction, k)
-    prove relation.replaced(done + 1, shift, k) == relation.replaced(done, shift, k) + part
   }
 
   raises_remainder(relation, before, after, shift + term.direction, leading * term.amount.value())

@@ -15,9 +15,6 @@ proof fn whole_turn_changes_nothing(plane: Plane, point: Point, steps: Int) {
   prove every k in 0..plane.degree() { point.amount(k) == plane.turned(point, steps, k) } by {
     prove every i in 0..plane.degree() {
       plane.step(steps + i, k) == if i == k { 1 } else { 0 }
-    } by {
-      plane.steps_repeat(steps, i, k)
-      plane.first_steps_are_stored(i, k)
     }
 
     only_term(plane.degree(), k, i => point.amount(i) * plane.step(steps + i, k))
@@ -30,17 +27,6 @@ proof fn unit_follows_on(plane: Plane, direction: Int, unit: Point) {
   require every k in 0..plane.degree() { plane.turned(unit, 1, k) == plane.step(direction + 1, k) }
 
   claim follows_on(plane, direction, 1)
-
-  prove every k in 0..plane.degree() {
-    sum_below(plane.degree(), i => plane.step(direction, i) * plane.step(1 + i, k))
-      == plane.turned(unit, 1, k)
-  } by {
-    same_terms(
-      plane.degree(),
-      i => plane.step(direction, i) * plane.step(1 + i, k),
-      i => unit.amount(i) * plane.step(1 + i, k),
-    )
-  }
 }
 
 // Coefficient k of one step, when its stored form is turned.
@@ -55,15 +41,8 @@ proof fn any_step_turns_by_one(plane: Plane, direction: Int, k: Int) {
 
   within = direction.floor_mod(plane.order())
   prove follows_on(plane, within, 1)
-  prove every i in 0..plane.degree() { plane.step(within, i) == plane.step(direction, i) } by {
-    plane.steps_repeat(direction, 0, i)
-  }
+  prove every i in 0..plane.degree() { plane.step(within, i) == plane.step(direction, i) }
 
-  same_terms(
-    plane.degree(),
-    i => plane.step(direction, i) * plane.step(1 + i, k),
-    i => plane.step(within, i) * plane.step(1 + i, k),
-  )
   plane.steps_repeat(direction, 1, k)
 }
 
@@ -77,8 +56,6 @@ proof fn any_step_turns_forward(plane: Plane, direction: Int, steps: Int, k: Int
   if steps == 0 {
     prove every i in 0..degree {
       plane.step(steps + i, k) == if i == k { 1 } else { 0 }
-    } by {
-      plane.first_steps_are_stored(i, k)
     }
 
     only_term(degree, k, i => plane.step(direction, i) * plane.step(steps + i, k))
@@ -95,6 +72,7 @@ proof fn any_step_turns_forward(plane: Plane, direction: Int, steps: Int, k: Int
   prove every i in 0..degree {
     turned_step(plane, fewer + i, 1, k) == plane.step(steps + i, k)
   } by {
+    // This is where the steps have to follow on.
     any_step_turns_by_one(plane, fewer + i, k)
   }
 
