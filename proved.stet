@@ -6,10 +6,11 @@ import ./cyclotomic { Order, Plane, Point }
 import ./point as points
 import ./sums { only_term, regroup, same_terms, sum_below }
 
-// A full turn, made of any rotations at all, restores any point of a plane whose steps follow on.
+// In a plane whose steps follow on, any rotations at all add up, and a full turn restores a point.
 pub fn rotate_by_each(plane: Plane, start: Point, turns: [Int]) -> Point {
   require start.order == plane.order()
 
+  claim if steps_follow_on(plane) { is_turned(plane, start, turns.sum(), result) }
   claim if steps_follow_on(plane) and turns.sum().floor_mod(plane.order()) == 0 { result == start }
 
   var point = copy start
@@ -23,6 +24,10 @@ pub fn rotate_by_each(plane: Plane, start: Point, turns: [Int]) -> Point {
   proof whole_turn_changes_nothing(plane, start, turns.sum())
   proof points.equal_exactly_when_amounts_are(point, start)
   point
+}
+
+spec fn is_turned(plane: Plane, start: Point, steps: Int, end: Point) -> Bool {
+  every k in 0..plane.degree() { end.amount(k) == plane.turned(start, steps, k) }
 }
 
 // Turning each step by one gives the next. That's so because the polynomial divides z^order - 1,

@@ -2,10 +2,6 @@
 
 part of proved
 
-spec fn is_turned(plane: Plane, start: Point, steps: Int, end: Point) -> Bool {
-  every k in 0..plane.degree() { end.amount(k) == plane.turned(start, steps, k) }
-}
-
 proof fn whole_turn_changes_nothing(plane: Plane, point: Point, steps: Int) {
   require point.order == plane.order()
 
