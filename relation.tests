@@ -41,6 +41,37 @@ test "the polynomials of an order's divisors multiply to x^order - 1" {
   }
 }
 
+const modulus = 1_000_000_007
+
+fn evaluated(coefficients: [Int], x: Int) -> Int {
+  var total = 0
+  for amount in reverse coefficients { total = (total * x + amount).floor_mod(modulus) }
+  total
+}
+
+// These are too long to multiply out, so their values are compared at a few numbers.
+test "so do those of orders with large primes, high powers or many primes" {
+  order = each(23 * 23, 101 * 103, 2187, 4096, 2310, 30_030)
+  factors = List.filled_by(order, k => k + 1).filter(k => order % k == 0).map(k => polynomial(k))
+  expect factors.sum(factor => factor.size - 1) == order
+  for x in [2, 12_345, 987_654_321] {
+    var product = 1
+    for factor in factors { product = product * evaluated(factor, x) % modulus }
+    expect product == evaluated([-1] + List.filled(order - 1, 0) + [1], x)
+  }
+}
+
+test "any order is made of its distinct primes" (order: Order) {
+  var rest: Int = order
+  for prime in distinct_primes(order) {
+    expect prime > 1 and rest % prime == 0
+    for divisor in 2..=prime.isqrt() { expect prime % divisor != 0 }
+    while rest % prime == 0 { rest /= prime }
+  }
+
+  expect rest == 1
+}
+
 // The proofs take a relation's terms as they find them.
 test "a relation reduces its own polynomial to nothing" {
   for order in 1..=420 {
