@@ -10,6 +10,7 @@
 4. Adding, multiplying, rotating and reflecting move a point to where geometry says.
 5. A point is never reported on the wrong side of a line, however close it is.
 6. A point is reported to be on a line exactly when it is.
+7. A lifted point is at the same place as before.
 
 ## Other rules
 - The stored form is the amounts of directions 0 to `degree - 1`, so it matches the remainder that a computer algebra system gives on division by the cyclotomic polynomial.

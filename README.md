@@ -68,14 +68,27 @@ These are times for one call on small coefficients, from bench/main.stet on one 
 A point with at most eight coefficients, none beyond 2^27, needs no heap. `side` tries cosines of 30 bits first, then tests exactly for a straight line, and then goes on from 256 bits until it's certain. Cosines finer than that are computed again for each call that needs them. Time can grow with the square of the order, so one rotation can take 50 ms at order 30,030, and 40 s at 255,255.
 
 ## What's proved, and what isn't
-**Proved,** for calls that return:
-- Adding, subtracting and multiplying single coefficients is exact at any size, and each value has one stored form. Points that are small enough to need no heap use other arithmetic, which is only tested, though it can't wrap silently.
-- If each cosine is within one unit of the truth, a multiword estimate that's accepted has the true sign.
-- If two vectors are within their error bounds, an answer from the 30-bit first try is the true turn. Working out those two bounds is only tested.
+The proofs are about calls that return, and go by the claims of `big`. They stop at two things, which are only tested: that a plane's polynomial is the cyclotomic one, and that its tables of cosines are right.
 
-**Checked on every call:** a table of cosines carries a bound on its own error, and panics if that's too large. The arithmetic of the bound is only tested, and it trusts the float `cos` and `sin` to 40 bits.
+**Proved of points,** in every order, at any size, and with or without the heap:
+- Two points are `==` exactly when they have the same order and the same coefficients. A point is packed whenever it can be, and so is each coefficient.
+- `add`, `sub` and `scale` are exact in each coefficient. `coefficients` returns those, `origin` has only zeros, and `is_origin` says whether they're all zero.
+- `unit(k)` is the remainder that z^k leaves on division by the plane's polynomial. Whole turns are taken off k first, and in an even order, a half turn counts as a minus sign.
+- `point`, `big_point`, `rotate`, `reflect`, `mul` and `lift` each give the exact sum of such units, with every step moved to its proper direction. `rotate_about` and `reflect_about` do the same around their center. `lift` gives none exactly when the order doesn't divide, and moves no point that's lifted into its own plane.
+
+**Proved in orders 1 to 60:** any series of rotations is one rotation by their sum, and a full turn restores the point (proved.stet). The proof holds for any plane in which turning each unit by one step gives the next. The compiler tries that up to order 60, and a test goes on to 420.
+
+**Proved if each cosine and sine is within one unit of its table's last place:**
+- `side` says `:left` or `:right` only if the cross product has that sign, whatever the errors are. That covers the 30-bit first try with its error bounds, and each finer one.
+- `side` says `:collinear` only if the cross product is exactly zero, which it finds with no cosines.
+- Each coordinate of a `position` is 0.0 if it's exactly zero, and is otherwise made from a number whose relative error is under 2^-55. Rounding that number to a float, or to none, is only tested.
+
+certainty.stet has the terms of those three. The prover has no real numbers, so they're proved for all the fractions that a table allows. They also take two facts from geometry. The cross product of a and b is the y of b times a's mirror image. And a point's y is zero when it's its own mirror image, as its x is when it's that image's opposite.
+
+**Checked on every call:** points that are combined have the same order. A table of cosines carries a bound on its own error, and panics if that's too large. The arithmetic of the bound is only tested, and it trusts the float `cos` and `sin` to 40 bits.
 
 **Only tested:**
-- That points are equal exactly when they're the same place, that a full turn restores the coefficients, and that each motion is right. These are compared with a plain model that uses no cyclotomic polynomial.
-- That `side` as a whole is right, ends, and recognizes collinear points. It's compared with the model, and tried on near misses with coefficients of up to 30,000 bits.
-- The cosines, against Taylor series and values from mpmath, and `position`.
+- That the polynomial is the cyclotomic one, which is what makes equal coefficients mean the same place. It's checked against its definition in every order up to 420, and at a few values in six orders up to 30,030. Paths and motions are also compared with a plain model that uses no polynomial.
+- The cosines, against Taylor series and values from mpmath.
+- That `side` and `position` end, and that no call panics on good arguments. A collinear point can't be given a side, but that it gets an answer rests on this. They're tried on near misses, `side` with coefficients of up to 30,000 bits.
+- That `position` is right to the last place, against Taylor series, with coefficients that cancel to hundreds of bits.
