@@ -71,7 +71,7 @@ A point with at most eight coefficients, none beyond 2^27, needs no heap. `side`
 The proofs are about calls that return, and go by the claims of `big`. They stop at two things, which are only tested: that a plane's polynomial is the cyclotomic one, and that its tables of cosines are right.
 
 **Proved of points,** in every order, at any size, and with or without the heap:
-- Two points are `==` exactly when they have the same order and the same coefficients. A point is packed whenever it can be, and so is each coefficient.
+- Two points are `==` exactly when they have the same order and the same coefficients. A point is packed whenever it can be, and a coefficient is kept in one word whenever it fits.
 - `add`, `sub` and `scale` are exact in each coefficient. `coefficients` returns those, `origin` has only zeros, and `is_origin` says whether they're all zero.
 - `unit(k)` is the remainder that z^k leaves on division by the plane's polynomial. Whole turns are taken off k first, and in an even order, a half turn counts as a minus sign.
 - `point`, `big_point`, `rotate`, `reflect`, `mul` and `lift` each give the exact sum of such units, with every step moved to its proper direction. `rotate_about` and `reflect_about` do the same around their center. `lift` gives none exactly when the order doesn't divide, and moves no point that's lifted into its own plane.
