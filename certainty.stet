@@ -43,7 +43,7 @@ spec fn Plane.is_good_to(
 
 // The float is 0.0 for a coordinate of 0, and otherwise is rounded from 55 good bits.
 spec fn Plane.rounds_to(self, point: Point, axis: Axis, float: F64?) -> Bool {
-  if @is_zero_along(point, axis) { return float == 0.0 }
+  if @is_zero_along(point, axis) { return float is some(zero) and identical(zero, 0.0) }
   any bits: Size {
     any value: Integer {
       @is_good_to(point, axis, value.value(), bits, 55)

@@ -12,6 +12,13 @@ test "whole coordinates are exact" {
   expect plane.position(plane.unit(7).scale(2)) == Position { x: -F64(3).sqrt(), y: -1.0 }
 }
 
+// `==` can't tell the two zeros apart, but a caller's atan2 can.
+test "a coordinate that's exactly zero has no minus sign" {
+  plane = Plane(12)
+  expect (try plane.position(plane.unit(6))).y.bits() == 0
+  expect (try plane.position(plane.unit(9))).x.bits() == 0
+}
+
 test "a path ends about where floats would put it" (choice: OrderChoice, path: List<i8>) {
   plane = Plane(orders[choice])
   var x = 0.0, y = 0.0
@@ -44,8 +51,8 @@ test "a position keeps its digits at every depth of cancellation" {
   }
 }
 
-// The smallest float is 2^-1074, and coefficients of 500 bits use up that many more.
-const fine_bits = 1800
+// The smallest float is 2^-1074, and coefficients of 1,100 bits use up that many more.
+const fine_bits = 2300
 
 fn fine_directions(plane: Plane) -> List<(Integer, Integer)> {
   List.filled_by(plane.degree(), direction => cos_sin(direction, plane.order(), fine_bits))
@@ -97,12 +104,31 @@ test "it's right to the last place at every depth of cancellation" {
   }
 }
 
+// Each power is about two bits smaller, so these go from 2^-950 to below the smallest float.
+test "it's right to the last place among the smallest floats" {
+  plane = Plane(12)
+  directions = fine_directions(plane)
+  var tiny = plane.unit(1)
+  for power in 1..=570 {
+    tiny = plane.mul(tiny, small_negative(plane))
+    if power >= 500 { expect is_right_to_last_place(plane, tiny, directions) }
+  }
+}
+
 test "a point nearer than the smallest float has the position 0, and still has a side" {
   plane = Plane(12)
   var tiny = plane.unit(1)
   for _ in 0..600 { tiny = plane.mul(tiny, small_negative(plane)) }
   expect plane.position(tiny) == Position { x: 0.0, y: 0.0 }
   expect plane.side(plane.origin(), plane.unit(0), tiny) == :left
+}
+
+test "a point at the largest float has a position" {
+  plane = Plane(12)
+  largest = F64.max_value()
+  east = plane.big_point([try Integer.from_float(largest)])
+  corner = east.sub(plane.rotate(east, 3))
+  expect plane.position(corner) == Position { x: largest, y: -largest }
 }
 
 test "a point beyond the largest float has no position" {
