@@ -65,7 +65,14 @@ pub fn Table.new(order: Order, count: Size, bits: Size) -> Table {
 
   // The radius grows more slowly than order^3, and these bits keep it below the last place.
   spare = float_bits + 3 * order.bit_width()
-  first = first_direction(order, bits + spare)
+  table_of_powers(first_direction(order, bits + spare), count, bits)
+}
+
+// Rounds the first `count` powers of a disc, and panics if one could then be off by more than 1.
+fn table_of_powers(first: Disc, count: Size, bits: Size) -> Table {
+  require bits < first.bits
+
+  spare = first.bits - bits
   half = Integer.from_int(1).shl(spare - 1)
   var table = Table { bits, cosines: [], sines: [] }, direction = Disc.one(first.bits)
   for _ in 0..count {
@@ -82,9 +89,15 @@ pub fn Table.new(order: Order, count: Size, bits: Size) -> Table {
 fn first_direction(order: Order, bits: Size) -> Disc {
   require bits >= float_bits
 
+  disc_around(proposal(order, bits), order)
+}
+
+// Widens a guess until it holds the first direction, and panics if it isn't near that.
+fn disc_around(guess: Disc, order: Order) -> Disc {
+  bits = guess.bits
+
   // If z^order = 1 + e, and |e| <= 1/2, then z is some root of unity times (1 + e)^(1 / order), and
   // so is within |e| of that root.
-  guess = proposal(order, bits)
   radius = guess.pow(order).farthest_from(Disc.one(bits))
   disc = Disc { ..guess, radius }
   drift = disc.farthest_from(float_guess(order).extended_to(bits))
@@ -141,6 +154,9 @@ fn Disc.extended_to(self, bits: Size) -> Disc {
 fn Disc.farthest_from(self, other: Disc) -> Integer {
   require @bits == other.bits
 
+  spec reach = result.value() - @radius.value() - other.radius.value()
+  claim is_no_longer(@x.value() - other.x.value(), @y.value() - other.y.value(), reach)
+
   length_bound(@x.sub(other.x), @y.sub(other.y)).add(@radius).add(other.radius)
 }
 
@@ -171,4 +187,13 @@ fn Disc.pow(self, exponent: Order) -> Disc {
   power
 }
 
-fn length_bound(x: Integer, y: Integer) -> Integer { x.abs().add(y.abs()) }
+fn length_bound(x: Integer, y: Integer) -> Integer {
+  claim is_no_longer(x.value(), y.value(), result.value())
+
+  x.abs().add(y.abs())
+}
+
+// The vector (x, y) is no longer than `length`.
+spec fn is_no_longer(x: Int, y: Int, length: Int) -> Bool {
+  length >= 0 and x * x + y * y <= length * length
+}

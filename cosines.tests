@@ -1,3 +1,5 @@
+import sim
+import tasks
 import ./tests/series { cos_sin }
 
 // Compares each entry with the series, which is taken 16 bits further.
@@ -36,6 +38,38 @@ test "the first direction's disc holds the true value" (order: Order, more: u8) 
   disc = first_direction(order, float_bits + 3 * order.bit_width() + more)
   (x, y) = cos_sin(1, order, disc.bits + 16)
   expect holds(disc.extended_to(disc.bits + 16), x, y)
+}
+
+const guess_bits = 160
+
+fn guess_near(direction: Int, order: Order, x_off: Int, y_off: Int) -> Disc {
+  (x, y) = cos_sin(direction, order, guess_bits)
+  Disc.at(guess_bits, x.add_int(x_off), y.add_int(y_off))
+}
+
+// Newton's method leaves so little error that almost any radius would cover it.
+test "so does the disc around a poor guess" (order: Order, x_off: Int, y_off: Int) {
+  disc = disc_around(guess_near(1, order, x_off, y_off), order)
+  (x, y) = cos_sin(1, order, guess_bits + 16)
+  expect holds(disc.extended_to(guess_bits + 16), x, y)
+}
+
+test "a guess at another root is refused" {
+  sim.allow_panics(1)
+  order: Order = each(3, 7, 12, (1 << 32) - 1)
+  guess = guess_near(each(-1, 0, 2), order, 0, 0)
+  expect tasks.isolated(() => disc_around(guess, order)) fails _
+}
+
+test "a table is made only if its errors are within half a unit before rounding" {
+  sim.allow_panics(2)
+
+  // Ten bits are rounded away, so a unit is 1,024.
+  over_half = Disc { ..Disc.one(40), radius: Integer.from_int(513) }
+  third = Disc { ..Disc.one(40), radius: Integer.from_int(341) }
+  expect table_of_powers(third, 2, 30).cosines[1] == Integer.from_int(1 << 30)
+  expect tasks.isolated(() => table_of_powers(third, 3, 30)) fails _
+  expect tasks.isolated(() => table_of_powers(over_half, 2, 30)) fails _
 }
 
 fn holds(disc: Disc, x: Integer, y: Integer) -> Bool {
