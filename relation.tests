@@ -74,10 +74,17 @@ test "any order is made of its distinct primes" (order: Order) {
 
 // The proofs take a relation's terms as they find them.
 test "a relation reduces its own polynomial to nothing" {
-  for order in 1..=420 {
-    relation = Relation(order)
-    expect relation.reduce(cyclotomic_polynomial(order), i => i) == zeros(relation.degree)
-  }
+  for order in 1..=420 { expect reduces_own_polynomial(order) }
+}
+
+// The last has more than 2^16 coefficients, and some don't fit in a byte.
+test "so does one whose polynomial is long, or has large coefficients" {
+  expect reduces_own_polynomial(each(1365, 30_030, 40_755, 255_255))
+}
+
+fn reduces_own_polynomial(order: Order) -> Bool {
+  relation = Relation(order)
+  relation.reduce(cyclotomic_polynomial(order), i => i) == zeros(relation.degree)
 }
 
 test "every regular polygon reduces to nothing, wherever it starts" {

@@ -42,6 +42,14 @@ fn long_path(order: Int, repeats: Int) {
   }
 }
 
+// Lifts steps into a plane so fine that a direction times its order passes 2^32.
+fn lift_far(coarse_order: Int, parts: Int) {
+  (coarse, fine) = (Plane(coarse_order), Plane(coarse_order * parts))
+  for direction in [1, coarse.degree() - 1, coarse.degree(), -1] {
+    check(fine.lift(coarse.unit(direction)) == fine.unit(direction * parts), "a lifted step")
+  }
+}
+
 fn main() {
   timed("7 million steps by sevenths", () => long_path(7, 1_000_000))
   timed("12 million steps by twelfths", () => long_path(12, 1_000_000))
@@ -49,4 +57,6 @@ fn main() {
   timed("order 360", () => near_a_line(360, 7))
   timed("order 2,310", () => near_a_line(2310, 3))
   timed("order 10,007", () => near_a_line(10_007, 3))
+  timed("order 30,030", () => near_a_line(30_030, 1))
+  timed("lifting into order 1,000,000", () => lift_far(100_000, 10))
 }
