@@ -52,7 +52,11 @@ pub fn Plane.new(order: Order) -> Plane {
 pub fn Plane.order(self) -> Int { @relation.order }
 
 // Returns how many coefficients a point has.
-pub fn Plane.degree(self) -> Int { @relation.degree }
+pub fn Plane.degree(self) -> Int {
+  claim result == relation.degree_of(@order())
+
+  @relation.degree
+}
 
 // Coefficient k of one step in this direction.
 pub spec fn Plane.step(self, direction: Int, k: Int) -> Int { @relation.step(direction, k) }

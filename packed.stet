@@ -82,6 +82,7 @@ pub type Directions {
 
 // Returns none if the plane's points have too many coefficients to pack.
 pub fn Directions.of(relation: Relation) -> Directions? {
+  claim (result is not none) == (relation.degree <= lane_count)
   claim if result is some(directions) { identical(directions.relation, relation) }
 
   if relation.degree > lane_count { return none }
