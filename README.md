@@ -40,7 +40,7 @@ Direction 0 is east, directions count counterclockwise, and y points up. Any Int
 
 | Call | What it gives |
 |-|-|
-| `Plane(order)` | The plane with `order` directions, from 1 to 2^32 - 1 as memory allows. Make it once. |
+| `Plane(order)` | The plane with `order` directions, from 1 to 2^32 - 1 as memory and time allow (see Speed). Make it once. |
 | `plane.origin()`, `plane.unit(k)` | The origin, and one step from it in direction k |
 | `plane.point(amounts)`, `plane.big_point(amounts)` | The end of `amounts[k]` steps in each direction k |
 | `a.add(b)`, `a.sub(b)`, `a.scale(n)`, `a.is_origin()` | Arithmetic on vectors |
@@ -65,7 +65,9 @@ These are times for one call on small coefficients, from bench/main.stet on one 
 | 11 | 23 ns | 50 ns | 190 ns | 76 ns | 340 ns | 1.1 µs |
 | 360 | 140 ns | 910 ns | 12 µs | 660 ns | 15 µs | 11 µs |
 
-A point with at most eight coefficients, none beyond 2^27, needs no heap. `side` tries cosines of 30 bits first, then tests exactly for a straight line, and then goes on from 256 bits until it's certain. Cosines finer than that are computed again for each call that needs them. Time can grow with the square of the order, so one rotation can take 50 ms at order 30,030, and 40 s at 255,255.
+A point with at most eight coefficients, none beyond 2^27, needs no heap. `side` tries cosines of 30 bits first, then tests exactly for a straight line, and then goes on from 256 bits until it's certain. Cosines finer than that are computed again for each call that needs them, in all the plane's stored directions. With one coefficient of 30,000 bits, that takes 7 ms at order 7, and 5 s at 10,007.
+
+Time can grow with the square of the order, even for a point that's a single step. One call of `unit`, `rotate`, `reflect`, `side` or `position` can take a tenth of a second at order 30,030, and most of a minute at 255,255.
 
 ## What's proved, and what isn't
 The proofs are about calls that return, and go by the claims of `big`. They stop at two things, which are only tested: that a plane's polynomial is the cyclotomic one, and that its tables of cosines are right.
@@ -85,10 +87,10 @@ The proofs are about calls that return, and go by the claims of `big`. They stop
 
 certainty.stet has the terms of those three. The prover has no real numbers, so they're proved for all the fractions that a table allows. They also take two facts from geometry. The cross product of a and b is the y of b times a's mirror image. And a point's y is zero when it's its own mirror image, as its x is when it's that image's opposite.
 
-**Checked on every call:** points that are combined have the same order. A table of cosines carries a bound on its own error, and panics if that's too large. The arithmetic of the bound is only tested, and it trusts the float `cos` and `sin` to 40 bits.
+**Checked on every call:** points that are combined have the same order. A table of cosines carries a bound on its own error, and panics if that's too large. The arithmetic of the bound is only tested, apart from its distances, and it trusts the float `cos` and `sin` to 40 bits.
 
 **Only tested:**
 - That the polynomial is the cyclotomic one, which is what makes equal coefficients mean the same place. It's checked against its definition in every order up to 420, and at a few values in six orders up to 30,030. Paths and motions are also compared with a plain model that uses no polynomial.
 - The cosines, against Taylor series and values from mpmath.
 - That `side` and `position` end, and that no call panics on good arguments. A collinear point can't be given a side, but that it gets an answer rests on this. They're tried on near misses, `side` with coefficients of up to 30,000 bits.
-- That `position` is right to the last place, against Taylor series, with coefficients that cancel to hundreds of bits.
+- That `position` is right to the last place, against Taylor series, with coefficients that cancel to hundreds of bits, and down to the smallest float.

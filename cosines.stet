@@ -16,7 +16,7 @@ pub type Table {
 }
 
 // What the true values might be, times a table's 2^bits. Proofs have no real numbers, so a claim is
-// made for all the fractions that the table allows, among which the true values lie.
+// made for all the fractions that the table allows, of which the true values are limits.
 pub spec data Truth { cosines: List<Int>, sines: List<Int>, denominator: Int }
 
 pub spec fn Truth.cosine(self, k: Int) -> Int { @cosines.get(k) else 0 }
