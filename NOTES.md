@@ -1,20 +1,27 @@
 # Notes
 
 ## Open questions about the spec
-- **Can points of different fractions of a turn be compared?** The spec says that two points have the same stored form exactly when they're the same point. A stored form only has a meaning once the fraction is chosen, so this is taken to be about the points of one plane. Points of different planes are never `==`, and combining them panics. `lift` brings them into a common plane.
-- **Do orders in the tens of thousands have to be fast?** The spec names sevenths and twelfths, and sets no limit. Reduction is long division, which is proved, but whose time can grow with the square of the order, so one call can take most of a minute at order 255,255. Dividing by the polynomial's two-term factors would be nearly linear, and would need a new proof.
+None.
 
 ## Rules that must always hold
-1. Two paths end on `==` points exactly when they end at the same place.
-2. A full turn, made of any smaller rotations, gives back the coefficients that it started with.
-3. No coefficient is ever rounded or wrapped, however large it grows.
+1. Two points of a plane are `==` exactly when they're at the same place, whether they were reached by steps, by division or as a crossing.
+2. A full turn, made of any smaller rotations, gives back the coefficients and the denominator that it started with.
+3. No coefficient or denominator is ever rounded or wrapped, however large it grows.
 4. Adding, multiplying, rotating and reflecting move a point to where geometry says.
 5. A point is never reported on the wrong side of a line, however close it is.
 6. A point is reported to be on a line exactly when it is.
 7. A lifted point is at the same place as before.
+8. A quotient times its divisor is exactly what was divided.
+9. A crossing lies exactly on both lines or segments.
+10. No meeting is missed or invented, however close two lines or segments come.
+11. No two points are put in the wrong order or wrongly called level, however close they come.
+12. A plane never changes, and keeps no finer cosines than it was made with.
 
 ## Other rules
-- The stored form is the amounts of directions 0 to `degree - 1`, so it matches the remainder that a computer algebra system gives on division by the cyclotomic polynomial.
+- The stored form is the amounts of directions 0 to `degree - 1`, over one positive denominator, in lowest terms. So it matches the remainder that a computer algebra system gives on division by the cyclotomic polynomial.
+- A point that's made from coefficients and a denominator is put in lowest terms. The denominator may be negative, and 0 gives none.
+- Mixing orders panics even where the answer wouldn't need the stranger, as when the divisor is the origin or a pair is one point twice.
 - A plane of odd order turns only by its own steps. For a half turn, scale by -1.
+- In orders 1 and 2 every point is on the x axis, so any two lines are the same line.
 - A coordinate that's exactly 0 has the position 0.0. One that's too small for any float rounds to 0.0 or -0.0, so ask `side` for a sign.
-- A point prints as its coefficients and its order, as in `[-1, 0, 1, 0] in 12 directions`.
+- A point prints as its coefficients and its order, as in `[-1, 0, 1, 0] in 12 directions`. A denominator other than 1 comes between them, as in `[1, -1] / 2 in 4 directions`.
