@@ -59,6 +59,12 @@ pub fn Coefficient.is_zero(self) -> Bool {
   @digits is :word(0)
 }
 
+pub fn Coefficient.is_one(self) -> Bool {
+  claim result == (@value() == 1)
+
+  @digits is :word(1)
+}
+
 pub inline fn Coefficient.add(self, other: Coefficient) -> Coefficient {
   claim result.value() == @value() + other.value()
 
@@ -77,6 +83,31 @@ pub inline fn Coefficient.sub(self, other: Coefficient) -> Coefficient {
   }
 
   Coefficient.from_big(@added_to(other.to_big().neg()))
+}
+
+pub inline fn Coefficient.mul(self, other: Coefficient) -> Coefficient {
+  claim result.value() == @value() * other.value()
+
+  if @digits is :word(a) and other.digits is :word(b) and a.checked_mul(b) is some(product) {
+    return Coefficient(product)
+  }
+
+  Coefficient.from_big(wide_product(self, other))
+}
+
+// Returns the quotient, rounded down, and the remainder.
+pub inline fn Coefficient.div_rem(self, divisor: Coefficient) -> (Coefficient, Coefficient) {
+  proved require divisor.value() > 0
+
+  claim result.0.value() * divisor.value() + result.1.value() == @value()
+  claim 0 <= result.1.value() < divisor.value()
+
+  if @digits is :word(a) and divisor.digits is :word(b) {
+    return (Coefficient(a.floor_div(b)), Coefficient(a.floor_mod(b)))
+  }
+
+  division = @to_big().div_rem_floor(divisor.to_big()) else panic("the divisor is positive")
+  (Coefficient.from_big(take division.quotient), Coefficient.from_big(take division.remainder))
 }
 
 // Adds `a` times `b`, which is the step that products and reductions repeat.
