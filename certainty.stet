@@ -6,7 +6,7 @@ spec fn Plane.table_at(self, bits: Size) -> Table? {
   table_of(@relation.order, @relation.degree, bits)
 }
 
-// A coordinate of the point, over the truth's denominator.
+// A coordinate of the point's numerator, over the truth's denominator.
 spec fn true_coordinate(point: Point, axis: Axis, truth: Truth) -> Int {
   match axis {
     :x => sum_below(point.count(), k => point.amount(k) * truth.cosine(k))
@@ -41,13 +41,14 @@ spec fn Plane.is_good_to(
   }
 }
 
-// The float is 0.0 for a coordinate of 0, and otherwise is rounded from 55 good bits.
-spec fn Plane.rounds_to(self, point: Point, axis: Axis, float: F64?) -> Bool {
+// The float is 0.0 for a coordinate of 0, and otherwise is rounded from 55 good bits, over the
+// denominator.
+spec fn Plane.rounds_to(self, point: Point, denominator: Integer, axis: Axis, float: F64?) -> Bool {
   if @is_zero_along(point, axis) { return float is some(zero) and identical(zero, 0.0) }
   any bits: Size {
     any value: Integer {
       @is_good_to(point, axis, value.value(), bits, 55)
-        and identical(float, nearest_float(value, bits))
+        and identical(float, nearest_float(value, denominator, bits))
     }
   }
 }

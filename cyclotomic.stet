@@ -27,8 +27,8 @@ import ./sums {
 pub type Order = relation.Order
 pub type Point = point.Point
 
-// The points that can be reached by unit steps in `order` evenly spaced directions. Make one and
-// keep it, since it holds tables. It never changes, so threads can share it.
+// The points that can be reached by unit steps in `order` evenly spaced directions, and fractions
+// of those. Make one and keep it, since it holds tables. It never changes, so threads can share it.
 pub type Plane { relation: Relation, table: Table, word_table: WordTable, directions: Directions? }
   claim identical(table_of(@relation.order, @relation.degree, @table.bits), @table)
   claim identical(table_of(@relation.order, @relation.degree, rough.bits), @word_table.table)
@@ -77,8 +77,13 @@ pub spec fn Plane.product(self, a: Point, b: Point, k: Int) -> Int {
   sum_below(a.count(), i => a.amount(i) * @turned(b, i, k))
 }
 
+// In coefficient k, the point is `top / bottom` from the center.
+pub spec fn is_offset(point: Point, center: Point, k: Int, top: Int, bottom: Int) -> Bool {
+  point.has_ratio(k, center.amount(k) * bottom + top * center.parts(), center.parts() * bottom)
+}
+
 pub fn Plane.origin(self) -> Point {
-  claim result.order == @order()
+  claim result.order == @order(), result.parts() == 1
   claim every k in 0..@degree() { result.amount(k) == 0 }
 
   @point([])
@@ -86,7 +91,7 @@ pub fn Plane.origin(self) -> Point {
 
 // Returns the point that's one step from the origin in this direction.
 pub fn Plane.unit(self, direction: Int) -> Point {
-  claim result.order == @order()
+  claim result.order == @order(), result.parts() == 1
   claim every k in 0..@degree() { result.amount(k) == @step(direction, k) }
 
   directions = @directions else return @sum([Coefficient(1)], _ => direction)
@@ -96,7 +101,7 @@ pub fn Plane.unit(self, direction: Int) -> Point {
 // Returns the point that's reached by `amounts[k]` steps in each direction k. There can be any
 // number of amounts, and a negative one steps backward.
 pub fn Plane.point(self, amounts: [Int]) -> Point {
-  claim result.order == @order()
+  claim result.order == @order(), result.parts() == 1
   claim every k in 0..@degree() {
     result.amount(k) == sum_below(amounts.size, i => (amounts.get(i) else 0) * @step(i, k))
   }
@@ -104,14 +109,28 @@ pub fn Plane.point(self, amounts: [Int]) -> Point {
   @sum(amounts.map(amount => Coefficient(amount)), direction => direction)
 }
 
-// The same as `point`, for amounts of any size. It undoes `Point.coefficients`.
+// The same as `point`, for amounts of any size.
 pub fn Plane.big_point(self, amounts: [Integer]) -> Point {
-  claim result.order == @order()
+  claim result.order == @order(), result.parts() == 1
   claim every k in 0..@degree() {
     result.amount(k) == sum_below(amounts.size, i => (amounts.get(i)?.value() else 0) * @step(i, k))
   }
 
   @sum(amounts.map(amount => Coefficient.from_big(amount)), direction => direction)
+}
+
+// The same, over a denominator, so it undoes `Point.coefficients` and `Point.denominator`. They
+// needn't be in lowest terms. Returns none if the denominator is 0.
+pub fn Plane.fraction(self, amounts: [Integer], denominator: Integer) -> Point? {
+  claim (result is none) == (denominator.value() == 0)
+  claim if result is some(point) {
+    point.order == @order() and every k in 0..@degree() {
+      point.has_ratio(k, @big_point(amounts).amount(k), denominator.value())
+    }
+  }
+
+  if denominator.is_zero() { return none }
+  @big_point(amounts).scale(denominator.sign()).over(Coefficient.from_big(denominator.abs()))
 }
 
 // Multiplies two points as complex numbers, so their lengths multiply and their angles add. This is
@@ -120,7 +139,9 @@ pub fn Plane.mul(self, a: Point, b: Point) -> Point {
   require a.order == @order(), b.order == @order()
 
   claim result.order == @order()
-  claim every k in 0..@degree() { result.amount(k) == @product(a, b, k) }
+  claim every k in 0..@degree() {
+    result.has_ratio(k, @product(a, b, k), a.parts() * b.parts())
+  }
 
   if @directions is some(directions) and a.lanes() is some(x) and b.lanes() is some(y) {
     proof lanes_multiply(self, directions, a, b, x, y)
@@ -133,7 +154,7 @@ pub fn Plane.mul(self, a: Point, b: Point) -> Point {
   }))
 
   proof polynomials_multiply(self, a, b, product)
-  @sum(product, direction => direction)
+  @sum(product, direction => direction).over(a.common_denominator(b))
 }
 
 fn polynomial_product(a: [Coefficient], b: [Coefficient]) -> List<Coefficient> {
@@ -168,7 +189,7 @@ pub fn Plane.rotate(self, point: Point, steps: Int) -> Point {
   require point.order == @order()
 
   claim result.order == @order()
-  claim every k in 0..@degree() { result.amount(k) == @turned(point, steps, k) }
+  claim every k in 0..@degree() { result.has_ratio(k, @turned(point, steps, k), point.parts()) }
 
   turn = @relation.direction(steps)
   proof whole_turns_drop_out(self, point, steps)
@@ -177,13 +198,15 @@ pub fn Plane.rotate(self, point: Point, steps: Int) -> Point {
     return point.with_words(directions.rotate(lanes, turn))
   }
 
-  @redirect(point, direction => turn + direction)
+  @redirect(point, direction => turn + direction).over(point.stored_denominator())
 }
 
 pub fn Plane.rotate_about(self, center: Point, point: Point, steps: Int) -> Point {
+  spec arm = point.sub(center)
+
   claim result.order == @order()
   claim every k in 0..@degree() {
-    result.amount(k) == center.amount(k) + @turned(point.sub(center), steps, k)
+    is_offset(result, center, k, @turned(arm, steps, k), arm.parts())
   }
 
   @rotate(point.sub(center), steps).add(center)
@@ -195,7 +218,9 @@ pub fn Plane.reflect(self, point: Point, half_steps: Int) -> Point {
   require point.order == @order()
 
   claim result.order == @order()
-  claim every k in 0..@degree() { result.amount(k) == @mirrored(point, half_steps, k) }
+  claim every k in 0..@degree() {
+    result.has_ratio(k, @mirrored(point, half_steps, k), point.parts())
+  }
 
   turn = @relation.direction(half_steps)
   proof whole_turns_drop_out(self, point, half_steps)
@@ -204,13 +229,15 @@ pub fn Plane.reflect(self, point: Point, half_steps: Int) -> Point {
     return point.with_words(directions.reflect(lanes, turn))
   }
 
-  @redirect(point, direction => turn - direction)
+  @redirect(point, direction => turn - direction).over(point.stored_denominator())
 }
 
 pub fn Plane.reflect_about(self, center: Point, point: Point, half_steps: Int) -> Point {
+  spec arm = point.sub(center)
+
   claim result.order == @order()
   claim every k in 0..@degree() {
-    result.amount(k) == center.amount(k) + @mirrored(point.sub(center), half_steps, k)
+    is_offset(result, center, k, @mirrored(arm, half_steps, k), arm.parts())
   }
 
   @reflect(point.sub(center), half_steps).add(center)
@@ -223,8 +250,11 @@ pub fn Plane.lift(self, point: Point) -> Point? {
   claim (result is not none) == (@order() % point.order == 0)
   claim if result is some(lifted) {
     lifted.order == @order() and every k in 0..@degree() {
-      lifted.amount(k)
-        == sum_below(point.count(), i => point.amount(i) * @step(i * (@order() / point.order), k))
+      lifted.has_ratio(
+        k,
+        sum_below(point.count(), i => point.amount(i) * @step(i * (@order() / point.order), k)),
+        point.parts(),
+      )
     }
   }
 
@@ -233,12 +263,12 @@ pub fn Plane.lift(self, point: Point) -> Point? {
 
   // No direction overflows, so the sum that `redirect` claims has a value.
   prove every i in 0..point.count() { 0 <= i * stride <= @order() }
-  @redirect(point, direction => direction * stride)
+  @redirect(point, direction => direction * stride).over(point.stored_denominator())
 }
 
-// Takes the same steps as the point does, with each in a new direction.
+// Takes the same steps as the point's numerator does, with each in a new direction.
 fn Plane.redirect(self, point: Point, direction_of: fn(Size) -> Int) -> Point {
-  claim result.order == @order()
+  claim result.order == @order(), result.parts() == 1
   claim every k in 0..@degree() {
     result.amount(k) == sum_below(point.count(), i => point.amount(i) * @step(direction_of(i), k))
   }
@@ -247,7 +277,7 @@ fn Plane.redirect(self, point: Point, direction_of: fn(Size) -> Int) -> Point {
 }
 
 fn Plane.sum(self, amounts: [Coefficient], direction_of: fn(Size) -> Int) -> Point {
-  claim result.order == @order()
+  claim result.order == @order(), result.parts() == 1
   claim every k in 0..@degree() {
     result.amount(k)
       == sum_below(amounts.size, i => value_at(amounts, i) * @step(direction_of(i), k))

@@ -11,12 +11,12 @@ pub fn Plane.side(self, from: Point, to: Point, point: Point) -> Side {
   require from.order == @order(), to.order == @order(), point.order == @order()
 
   claim match result {
-    :left => @turns(to.sub(from), point.sub(from), 1)
-    :right => @turns(to.sub(from), point.sub(from), -1)
-    :collinear => @is_zero_along(@leveled(to.sub(from), point.sub(from)), :y)
+    :left => @turns(from.heading_to(to), from.heading_to(point), 1)
+    :right => @turns(from.heading_to(to), from.heading_to(point), -1)
+    :collinear => @is_zero_along(@leveled(from.heading_to(to), from.heading_to(point)), :y)
   }
 
-  (along, toward) = (to.sub(from), point.sub(from))
+  (along, toward) = (from.heading_to(to), from.heading_to(point))
   if @locate(along) is some(a) and @locate(toward) is some(b) {
     if rough.is_left_turn(a, b) is some(is_left) {
       proof first_try_is_right(self, along, toward, a, b)
@@ -34,7 +34,10 @@ pub fn Plane.side(self, from: Point, to: Point, point: Point) -> Side {
 // result's y is the cross product of the two vectors.
 inline fn Plane.leveled(self, along: Point, toward: Point) -> Point {
   claim result.order == @order()
-  claim every k in 0..@degree() { result.amount(k) == @product(@reflect(along, 0), toward, k) }
+  claim if along.parts() == 1 and toward.parts() == 1 {
+    result.parts() == 1
+      and every k in 0..@degree() { result.amount(k) == @product(@reflect(along, 0), toward, k) }
+  }
 
   @mul(@reflect(along, 0), toward)
 }
@@ -63,27 +66,31 @@ pub data Position { x: F64, y: F64 }
 pub fn Plane.position(self, point: Point) -> Position? {
   require point.order == @order()
 
+  spec top = point.numerator()
+  spec bottom = point.denominator()
   claim if result is some(position) {
-    @rounds_to(point, :x, position.x) and @rounds_to(point, :y, position.y)
+    @rounds_to(top, bottom, :x, position.x) and @rounds_to(top, bottom, :y, position.y)
   } else {
-    @rounds_to(point, :x, none) or @rounds_to(point, :y, none)
+    @rounds_to(top, bottom, :x, none) or @rounds_to(top, bottom, :y, none)
   }
 
-  Position { x: try @float_coordinate(point, :x), y: try @float_coordinate(point, :y) }
+  (numerator, denominator) = (point.numerator(), point.denominator())
+  x = try @float_coordinate(numerator, denominator, :x)
+  Position { x, y: try @float_coordinate(numerator, denominator, :y) }
 }
 
-fn Plane.float_coordinate(self, point: Point, axis: Axis) -> F64? {
-  proved require point.order == @order()
+fn Plane.float_coordinate(self, point: Point, denominator: Integer, axis: Axis) -> F64? {
+  proved require point.order == @order(), point.parts() == 1
 
-  claim @rounds_to(point, axis, result)
+  claim @rounds_to(point, denominator, axis, result)
 
   // A float has 53 bits, so an estimate with 55 good ones rounds to a neighbor of the truth.
   (value, bits) = @coordinate(point, axis, good_bits: 55) else return 0.0
-  nearest_float(value, bits)
+  nearest_float(value, denominator, bits)
 }
 
-fn nearest_float(value: Integer, bits: Size) -> F64? {
-  value.divide_to_float(Integer.from_int(1).shl(bits))
+fn nearest_float(value: Integer, denominator: Integer, bits: Size) -> F64? {
+  value.divide_to_float(denominator.shl(bits))
 }
 
 type Axis = x | y
@@ -91,7 +98,7 @@ type Axis = x | y
 // Returns a coordinate in fixed point and how many of its bits are fraction, or none if it's zero.
 // Its relative error is under 2^-good_bits.
 fn Plane.coordinate(self, point: Point, axis: Axis, good_bits: Size) -> (Integer, Size)? {
-  proved require point.order == @order()
+  proved require point.order == @order(), point.parts() == 1
 
   claim (result is none) == @is_zero_along(point, axis)
   claim if result is some((value, bits)) {

@@ -2,12 +2,13 @@
 
 import big { Integer }
 import ./coefficient { Coefficient, value_at }
+import ./fraction { Fraction }
 import ./packed { Lanes, lane_count }
 import ./relation { degree_of }
 
-// The end of a path of steps from the origin, which also stands for the vector to there. Two points
-// of one plane are `==` exactly when they're the same place, so a Map or a Set can have them as
-// keys.
+// The end of a path of steps from the origin, divided by a whole number. It also stands for the
+// vector to there. Two points of one plane are `==` exactly when they're the same place, so a Map
+// or a Set can have them as keys.
 pub type Point {
   // How many directions its plane has. Combining points of different orders panics.
   pub readonly order: u32,
@@ -20,14 +21,19 @@ pub type Point {
     :packed(lanes) => @degree <= lane_count
       and every k in Int(@degree)..lane_count { lanes[k] == 0 }
     :listed(amounts) => amounts.size == @degree and not packed.can_pack(amounts)
+    :fraction(ratio) => ratio.value.amounts.size == @degree and ratio.value.denominator.value() > 1
   }
 
-type Form = packed(Lanes) | listed(List<Coefficient>)
+// A fraction is boxed, so that a whole point takes no room for a denominator.
+type Form = packed(Lanes) | listed(List<Coefficient>) | fraction(Box<Fraction>)
 
 Point is Equal
 
 pub Point is Shown {
-  fn text(self) -> Text { "{@coefficients()} in {@order} directions" }
+  fn text(self) -> Text {
+    if @is_whole() { return "{@coefficients()} in {@order} directions" }
+    "{@coefficients()} / {@denominator()} in {@order} directions"
+  }
 }
 
 // How many coefficients the point has.
@@ -40,6 +46,23 @@ pub spec fn Point.amount(self, k: Int) -> Int {
   match @form {
     :packed(lanes) => packed.lane_at(lanes, k)
     :listed(amounts) => value_at(amounts, k)
+    :fraction(ratio) => value_at(ratio.value.amounts, k)
+  }
+}
+
+// The point's denominator.
+pub spec fn Point.parts(self) -> Int {
+  claim result >= 1
+
+  if @form is :fraction(ratio) { ratio.value.denominator.value() } else { 1 }
+}
+
+// Coefficient k, over the denominator, equals `top / bottom`. If `bottom` is 1, the point is whole.
+pub spec fn Point.has_ratio(self, k: Int, top: Int, bottom: Int) -> Bool {
+  if bottom == 1 {
+    @parts() == 1 and @amount(k) == top
+  } else {
+    @amount(k) * bottom == top * @parts()
   }
 }
 
@@ -47,7 +70,7 @@ pub spec fn Point.amount(self, k: Int) -> Int {
 internal fn Point.from_reduced(order: u32, take amounts: List<Coefficient>) -> Point {
   proved require amounts.size == degree_of(order), amounts.size <= order
 
-  claim result.order == order
+  claim result.order == order, result.parts() == 1
   claim every k in 0..result.count() { result.amount(k) == value_at(old amounts, k) }
 
   degree = u32(amounts.size)
@@ -67,11 +90,31 @@ internal fn Point.from_lanes(order: u32, degree: u32, lanes: Lanes) -> Point {
 internal inline fn Point.with_words(self, words: [Int; lane_count]) -> Point {
   proved require @count() <= lane_count and every k in @count()..lane_count { words[k] == 0 }
 
-  claim result.order == @order
+  claim result.order == @order, result.parts() == 1
   claim every k in 0..@count() { result.amount(k) == words[k] }
 
   if packed.narrow(words) is some(lanes) { return Point.from_lanes(@order, @degree, lanes) }
   Point.from_reduced(@order, words[..@degree].map(word => Coefficient(word)))
+}
+
+// Divides a whole point by a positive number.
+internal inline fn Point.over(take self, denominator: Coefficient) -> Point {
+  proved require @parts() == 1, denominator.value() > 0
+
+  claim result.order == old @order
+  claim every k in 0..result.count() {
+    result.has_ratio(k, (old self).amount(k), denominator.value())
+  }
+
+  if denominator.is_one() { return self }
+  @with_fraction(@with_amounts(amounts => Fraction(amounts, denominator)))
+}
+
+fn Point.with_fraction(self, take ratio: Fraction) -> Point {
+  proved require ratio.amounts.size == @count()
+
+  if ratio.denominator.is_one() { return Point.from_reduced(@order, ratio.amounts) }
+  Point { order: @order, degree: @degree, form: :fraction(Box.of(ratio)) }
 }
 
 internal inline fn Point.lanes(self) -> Lanes? {
@@ -83,14 +126,43 @@ internal fn Point.with_amounts<R: Owned>(self, use: fn([Coefficient]) -> R) -> R
   match @form {
     :packed(lanes) => use(lanes[..@degree].map(lane => Coefficient(lane)))
     :listed(amounts) => use(amounts)
+    :fraction(ratio) => use(ratio.value.amounts)
   }
 }
 
-// Returns the stored amount of each of the plane's first `degree()` directions.
+// Returns the stored amount of each of the plane's first `degree()` directions. They're all over
+// `denominator()`.
 pub fn Point.coefficients(self) -> List<Integer> {
   claim result.size == @count() and every k in 0..@count() { result[k].value() == @amount(k) }
 
   @with_amounts(amounts => amounts.map(amount => amount.to_big()))
+}
+
+// Returns the denominator, which is positive and has no factor that all the coefficients share.
+pub fn Point.denominator(self) -> Integer {
+  claim result.value() == @parts()
+
+  @stored_denominator().to_big()
+}
+
+internal inline fn Point.stored_denominator(self) -> Coefficient {
+  claim result.value() == @parts()
+
+  if @form is :fraction(ratio) { ratio.value.denominator } else { Coefficient(1) }
+}
+
+internal inline fn Point.is_whole(self) -> Bool {
+  claim result == (@parts() == 1)
+
+  @form is not :fraction(_)
+}
+
+// Returns the whole point that has the same coefficients.
+internal fn Point.numerator(self) -> Point {
+  claim result.order == @order, result.parts() == 1
+  claim every k in 0..@count() { result.amount(k) == @amount(k) }
+
+  if @form is :fraction(ratio) { Point.from_reduced(@order, ratio.value.amounts) } else { self }
 }
 
 pub fn Point.is_origin(self) -> Bool {
@@ -99,6 +171,7 @@ pub fn Point.is_origin(self) -> Bool {
   match @form {
     :packed(lanes) => lanes.all(lane => lane == 0)
     :listed(amounts) => amounts.all(amount => amount.is_zero())
+    :fraction(ratio) => ratio.value.amounts.all(amount => amount.is_zero())
   }
 }
 
@@ -106,54 +179,90 @@ pub fn Point.add(self, other: Point) -> Point {
   require @order == other.order
 
   claim result.order == @order
-  claim every k in 0..@count() { result.amount(k) == @amount(k) + other.amount(k) }
+  claim every k in 0..@count() {
+    result.has_ratio(
+      k,
+      @amount(k) * other.parts() + other.amount(k) * @parts(),
+      @parts() * other.parts(),
+    )
+  }
 
   if @form is :packed(a) and other.form is :packed(b) {
     return @with_words(packed.words_by(k => a[k] + b[k]))
   }
 
-  @combine(other, (a, b) => a.add(b))
+  @combine(other, (a, b) => a.add(b)).over(@common_denominator(other))
 }
 
 pub fn Point.sub(self, other: Point) -> Point {
   require @order == other.order
 
   claim result.order == @order
-  claim every k in 0..@count() { result.amount(k) == @amount(k) - other.amount(k) }
+  claim every k in 0..@count() {
+    result.has_ratio(
+      k,
+      @amount(k) * other.parts() - other.amount(k) * @parts(),
+      @parts() * other.parts(),
+    )
+  }
 
   if @form is :packed(a) and other.form is :packed(b) {
     return @with_words(packed.words_by(k => a[k] - b[k]))
   }
 
-  @combine(other, (a, b) => a.sub(b))
+  @combine(other, (a, b) => a.sub(b)).over(@common_denominator(other))
 }
 
+// Returns a whole vector that points from here toward the other point. It's their difference times
+// both denominators, which spares reducing a fraction where only the direction matters.
+internal inline fn Point.heading_to(self, other: Point) -> Point {
+  require @order == other.order
+
+  claim result.order == @order, result.parts() == 1
+  claim every k in 0..@count() {
+    result.amount(k) == other.amount(k) * @parts() - @amount(k) * other.parts()
+  }
+
+  if @is_whole() and other.is_whole() { return other.sub(self) }
+  other.combine(self, (a, b) => a.sub(b))
+}
+
+internal inline fn Point.common_denominator(self, other: Point) -> Coefficient {
+  claim result.value() == @parts() * other.parts(), result.value() > 0
+
+  @stored_denominator().mul(other.stored_denominator())
+}
+
+// Combines the numerators that two points have over their common denominator.
 fn Point.combine(self, other: Point, f: fn(Coefficient, Coefficient) -> Coefficient) -> Point {
-  amounts = @with_amounts(a => other.with_amounts(b => List.filled_by(a.size, k => f(a[k], b[k]))))
+  amounts = @with_amounts(a => other.with_amounts(b => {
+    if @is_whole() and other.is_whole() { return List.filled_by(a.size, k => f(a[k], b[k])) }
+    (under_a, under_b) = (@stored_denominator(), other.stored_denominator())
+    List.filled_by(a.size, k => f(a[k].mul(under_b), b[k].mul(under_a)))
+  }))
+
   Point.from_reduced(@order, amounts)
 }
 
 // Returns the point that's `factor` times as far from the origin, on the far side if it's negative.
 pub fn Point.scale(self, factor: Int) -> Point {
   claim result.order == @order
-  claim every k in 0..@count() { result.amount(k) == @amount(k) * factor }
+  claim every k in 0..@count() { result.has_ratio(k, @amount(k) * factor, @parts()) }
 
   if @form is :packed(lanes) and i32.of(factor) is some(small) {
     return @with_words(packed.words_by(k => Int(lanes[k]) * small))
   }
 
-  products = @with_amounts(amounts => amounts.map(amount => {
-    var product = Coefficient(0)
-    product.add_product(amount, Coefficient(factor))
-    product
-  }))
-
-  Point.from_reduced(@order, products)
+  products = @with_amounts(amounts => amounts.map(amount => amount.mul(Coefficient(factor))))
+  Point.from_reduced(@order, products).over(@stored_denominator())
 }
 
-// Points of one plane are `==` exactly when their coefficients are, however each was reached.
+// Points of one plane are `==` exactly when their coefficients over their denominators are, however
+// each was reached.
 pub proof fn equal_exactly_when_amounts_are(a: Point, b: Point) {
-  claim (a == b) == (a.order == b.order and every k in 0..a.count() { a.amount(k) == b.amount(k) })
+  claim (a == b)
+    == (a.order == b.order
+      and every k in 0..a.count() { a.amount(k) * b.parts() == b.amount(k) * a.parts() })
 
   if a.form is :listed(x) and b.form is :listed(y) and x.size == y.size {
     prove every k in 0..x.size { (x[k] == y[k]) == (a.amount(k) == b.amount(k)) } by {

@@ -2,6 +2,7 @@
 // every direction, and never reduces them.
 
 import big { Integer }
+import ./series { cos_sin }
 
 pub data Walk { amounts: List<Integer> }
 
@@ -92,3 +93,59 @@ pub table Magnitude | bits: Int {
 pub fn Amount.value(self) -> Integer { Integer.from_int(@factor).shl(@size.bits).add_int(@offset) }
 
 pub fn values(amounts: [Amount]) -> List<Integer> { amounts.map(amount => amount.value()) }
+
+// One walk over another. The division is never carried out.
+pub data Ratio { top: Walk, bottom: Walk }
+
+pub fn Ratio.whole(walk: Walk) -> Ratio {
+  Ratio { top: walk, bottom: Walk.of(walk.amounts.size, [Integer.from_int(1)]) }
+}
+
+pub fn Ratio.plus(self, other: Ratio) -> Ratio {
+  top = @top.times(other.bottom).plus(other.top.times(@bottom))
+  Ratio { top, bottom: @bottom.times(other.bottom) }
+}
+
+pub fn Ratio.minus(self, other: Ratio) -> Ratio { @plus(other.scaled(-1)) }
+pub fn Ratio.scaled(self, factor: Int) -> Ratio { Ratio { ..self, top: @top.scaled(factor) } }
+pub fn Ratio.turned(self, steps: Int) -> Ratio { Ratio { ..self, top: @top.turned(steps) } }
+pub fn Ratio.mirrored(self) -> Ratio { Ratio { top: @top.mirrored(), bottom: @bottom.mirrored() } }
+
+pub fn Ratio.times(self, other: Ratio) -> Ratio {
+  Ratio { top: @top.times(other.top), bottom: @bottom.times(other.bottom) }
+}
+
+// Returns the signs of x and y.
+pub fn Ratio.signs(self) -> (Int, Int) {
+  walk = @top.times(@bottom.mirrored())
+  x = if walk.plus(walk.mirrored()).is_closed() { 0 } else { walk.nonzero_sign(pair => pair.0) }
+  y = if walk.minus(walk.mirrored()).is_closed() { 0 } else { walk.nonzero_sign(pair => pair.1) }
+  (x, y)
+}
+
+fn Walk.nonzero_sign(self, pick: fn((Integer, Integer)) -> Integer) -> Int {
+  for bits in [32, 512, 4096] {
+    var total = Integer.from_int(0), error = Integer.from_int(0)
+    for direction, amount in @amounts {
+      if amount.is_zero() { continue }
+      total = total.add(amount.mul(pick(cos_sin(direction, @amounts.size, bits))))
+      error = error.add(amount.abs())
+    }
+
+    if total.abs().compare(error) > 0 { return total.sign() }
+  }
+
+  panic("the model needs more bits")
+}
+
+// A path, and what to divide it by. With no divisor, or 0, it stays whole.
+pub data Share { path: List<Amount>, divisor: Amount? }
+
+pub fn Share.denominator(self) -> Integer {
+  if @divisor is some(divisor) and not divisor.value().is_zero() { return divisor.value() }
+  Integer.from_int(1)
+}
+
+pub fn Share.ratio(self, order: Int) -> Ratio {
+  Ratio { top: Walk.of(order, values(@path)), bottom: Walk.of(order, [@denominator()]) }
+}

@@ -1,7 +1,8 @@
 import big { Integer }
 import cyclotomic { Plane, Point, Position }
 import math { tau }
-import ./model { Amount, OrderChoice, orders, values }
+import ./fractions { point_of }
+import ./model { Amount, OrderChoice, Share, orders, values }
 import ./series { cos_sin }
 import ./sides { small_negative }
 
@@ -65,10 +66,10 @@ fn fixed_point(number: F64) -> Integer {
 }
 
 // Returns true if all the numbers within `error` of `truth` lie strictly between the float's two
-// neighbors. So a number that's itself a float has to be exact.
-fn is_next_to(number: F64, truth: Integer, error: Integer) -> Bool {
-  below = fixed_point(number.nextafter(-F64.infinity()))
-  above = fixed_point(number.nextafter(F64.infinity()))
+// neighbors, once they're divided. So a number that's itself a float has to be exact.
+fn is_next_to(number: F64, truth: Integer, error: Integer, denominator: Integer) -> Bool {
+  below = fixed_point(number.nextafter(-F64.infinity())).mul(denominator)
+  above = fixed_point(number.nextafter(F64.infinity())).mul(denominator)
   below.compare(truth.sub(error)) < 0 and truth.add(error).compare(above) < 0
 }
 
@@ -81,12 +82,18 @@ fn is_right_to_last_place(plane: Plane, point: Point, directions: [(Integer, Int
   }
 
   position = plane.position(point) else return false
-  is_next_to(position.x, x, error) and is_next_to(position.y, y, error)
+  denominator = point.denominator()
+  is_next_to(position.x, x, error, denominator) and is_next_to(position.y, y, error, denominator)
 }
 
 test "a position is right to the last place" (choice: OrderChoice, path: List<Amount>) {
   plane = Plane(orders[choice])
   expect is_right_to_last_place(plane, plane.big_point(values(path)), fine_directions(plane))
+}
+
+test "so is a fraction's" (choice: OrderChoice, share: Share) {
+  plane = Plane(orders[choice])
+  expect is_right_to_last_place(plane, point_of(plane, share), fine_directions(plane))
 }
 
 // Each power leaves a few bits fewer of the kept table's, and then of the finer ones'.

@@ -3,8 +3,9 @@ import cyclotomic { Plane, Point, Side }
 import parallel
 import sim
 import tasks
+import ./fractions { point_of }
 import ./limits { extreme, packed_orders, sizes }
-import ./model { Amount, OrderChoice, Walk, orders, values }
+import ./model { Amount, OrderChoice, Share, Walk, orders, values }
 import ./series { cos_sin }
 
 test "left is counterclockwise" {
@@ -68,6 +69,20 @@ test "sides agree with the model where every coefficient is at a limit" {
     expect plane.side(end(plane, from), end(plane, to), end(plane, point))
       == side_by_model(from, to, point)
   }
+}
+
+test "so do the sides of fractions, mixed with whole points" (
+  choice: OrderChoice,
+  a: Share,
+  b: Share,
+  c: Share,
+) {
+  order = orders[choice]
+  plane = Plane(order)
+  (from, to, point) = (a.ratio(order), b.ratio(order), c.ratio(order))
+  sign = to.minus(from).mirrored().times(point.minus(from)).signs().1
+  expected: Side = if sign == 0 { :collinear } else if sign > 0 { :left } else { :right }
+  expect plane.side(point_of(plane, a), point_of(plane, b), point_of(plane, c)) == expected
 }
 
 test "a point that's built on a line is collinear, however irrational its place" (
