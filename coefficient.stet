@@ -65,6 +65,21 @@ pub fn Coefficient.is_one(self) -> Bool {
   @digits is :word(1)
 }
 
+pub fn Coefficient.is_negative(self) -> Bool {
+  claim result == (@value() < 0)
+
+  match @digits {
+    :word(number) => number < 0
+    :wide(number) => number.value.sign() < 0
+  }
+}
+
+pub fn Coefficient.neg(self) -> Coefficient {
+  claim result.value() == -@value()
+
+  Coefficient(0).sub(self)
+}
+
 pub inline fn Coefficient.add(self, other: Coefficient) -> Coefficient {
   claim result.value() == @value() + other.value()
 

@@ -10,7 +10,7 @@
 
 pub module
 
-part geometry, certainty, proofs/motions, proofs/errors
+part division, geometry, certainty, proofs/motions, proofs/errors
 
 import big { Integer }
 import ./coefficient { Coefficient, value_at, zeros }
@@ -130,7 +130,7 @@ pub fn Plane.fraction(self, amounts: [Integer], denominator: Integer) -> Point? 
   }
 
   if denominator.is_zero() { return none }
-  @big_point(amounts).scale(denominator.sign()).over(Coefficient.from_big(denominator.abs()))
+  @big_point(amounts).times_ratio(Coefficient(1), Coefficient.from_big(denominator))
 }
 
 // Multiplies two points as complex numbers, so their lengths multiply and their angles add. This is

@@ -253,8 +253,48 @@ pub fn Point.scale(self, factor: Int) -> Point {
     return @with_words(packed.words_by(k => Int(lanes[k]) * small))
   }
 
-  products = @with_amounts(amounts => amounts.map(amount => amount.mul(Coefficient(factor))))
-  Point.from_reduced(@order, products).over(@stored_denominator())
+  @numerator_times(Coefficient(factor)).over(@stored_denominator())
+}
+
+fn Point.numerator_times(self, factor: Coefficient) -> Point {
+  claim result.order == @order, result.parts() == 1
+  claim every k in 0..@count() { result.amount(k) == @amount(k) * factor.value() }
+
+  Point.from_reduced(@order, @with_amounts(amounts => amounts.map(amount => amount.mul(factor))))
+}
+
+// Returns the numerator times `top / bottom`.
+internal fn Point.times_ratio(self, top: Coefficient, bottom: Coefficient) -> Point {
+  proved require bottom.value() != 0
+
+  claim result.order == @order
+  claim every k in 0..@count() {
+    result.has_ratio(k, @amount(k) * top.value(), bottom.value())
+  }
+
+  if bottom.is_negative() { return @numerator_times(top.neg()).over(bottom.neg()) }
+  @numerator_times(top).over(bottom)
+}
+
+// Splits the numerator into a positive number and a whole point, which is as small as it can be.
+// Returns none for the origin.
+internal fn Point.factored(self) -> (Coefficient, Point)? {
+  @with_amounts(amounts => {
+    factor = fraction.common_factor(amounts, Coefficient(0))
+    if factor.is_zero() { return none }
+    some((factor, Point.from_reduced(@order, fraction.divided(amounts, factor))))
+  })
+}
+
+// Returns the numerator as a number, or none if it has steps in any direction but the first.
+internal fn Point.as_number(self) -> Coefficient? {
+  claim if result is some(number) {
+    @amount(0) == number.value() and every k in 1..@count() { @amount(k) == 0 }
+  }
+
+  @with_amounts(amounts => {
+    if amounts[1..].all(amount => amount.is_zero()) { some(copy amounts[0]) } else { none }
+  })
 }
 
 // Points of one plane are `==` exactly when their coefficients over their denominators are, however

@@ -183,7 +183,8 @@ fn cyclotomic_polynomial(order: Order) -> List<Coefficient> {
   series
 }
 
-fn distinct_primes(number: Order) -> List<Int> {
+// Returns the primes that divide a number, smallest first.
+pub fn distinct_primes(number: Order) -> List<Int> {
   var primes = List<Int>(), rest: Int = number
   for candidate in 2..=number.isqrt() {
     if rest % candidate == 0 { primes.push(candidate) }

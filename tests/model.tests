@@ -115,6 +115,10 @@ pub fn Ratio.times(self, other: Ratio) -> Ratio {
   Ratio { top: @top.times(other.top), bottom: @bottom.times(other.bottom) }
 }
 
+pub fn Ratio.over(self, other: Ratio) -> Ratio {
+  Ratio { top: @top.times(other.bottom), bottom: @bottom.times(other.top) }
+}
+
 // Returns the signs of x and y.
 pub fn Ratio.signs(self) -> (Int, Int) {
   walk = @top.times(@bottom.mirrored())
