@@ -1,4 +1,5 @@
-// The terms in which `side` and `position` claim to be right. Nothing here is compiled.
+// The terms in which `side`, `compare_along` and `position` claim to be right. Nothing here is
+// compiled.
 
 part of cyclotomic
 
@@ -62,7 +63,8 @@ spec fn true_cross(a: Point, b: Point, truth: Truth) -> Int {
 // Some table leaves no doubt that the cross product has this sign, whether that's worked out from
 // the vectors' coordinates or as the height of one exact point.
 spec fn Plane.turns(self, a: Point, b: Point, sign: Int) -> Bool {
-  @cross_has_sign(a, b, sign) or any bits: Size { @height_has_sign(@leveled(a, b), bits, sign) }
+  @cross_has_sign(a, b, sign)
+    or any bits: Size { @coordinate_has_sign(@leveled(a, b), :y, bits, sign) }
 }
 
 spec fn Plane.cross_has_sign(self, a: Point, b: Point, sign: Int) -> Bool {
@@ -71,8 +73,37 @@ spec fn Plane.cross_has_sign(self, a: Point, b: Point, sign: Int) -> Bool {
   }
 }
 
-spec fn Plane.height_has_sign(self, point: Point, bits: Size, sign: Int) -> Bool {
+spec fn Plane.coordinate_has_sign(self, point: Point, axis: Axis, bits: Size, sign: Int) -> Bool {
   @table_at(bits) is some(table) and every truth: Truth {
-    if table.allows(truth) { sign * true_coordinate(point, :y, truth) > 0 }
+    if table.allows(truth) { sign * true_coordinate(point, axis, truth) > 0 }
+  }
+}
+
+// The dot product of two vectors, which is positive if `b` leads forward along `a`.
+spec fn true_dot(a: Point, b: Point, truth: Truth) -> Int {
+  true_coordinate(a, :x, truth) * true_coordinate(b, :x, truth)
+    + true_coordinate(a, :y, truth) * true_coordinate(b, :y, truth)
+}
+
+// Some table leaves no doubt that the dot product has this sign, whether that's worked out from the
+// vectors' coordinates or as the x of one exact point.
+spec fn Plane.leads(self, a: Point, b: Point, sign: Int) -> Bool {
+  any bits: Size {
+    @dot_has_sign(a, b, bits, sign) or @coordinate_has_sign(@leveled(a, b), :x, bits, sign)
+  }
+}
+
+spec fn Plane.dot_has_sign(self, a: Point, b: Point, bits: Size, sign: Int) -> Bool {
+  @table_at(bits) is some(table) and every truth: Truth {
+    if table.allows(truth) { sign * true_dot(a, b, truth) > 0 }
+  }
+}
+
+// The answer is right for two points, if `apart` leads from the first to the second.
+spec fn Plane.is_precedence(self, along: Point, apart: Point, answer: Precedence) -> Bool {
+  match answer {
+    :before => @leads(along, apart, 1)
+    :after => @leads(along, apart, -1)
+    :level => @is_zero_along(@leveled(along, apart), :x)
   }
 }

@@ -26,12 +26,12 @@ pub fn Plane.side(self, from: Point, to: Point, point: Point) -> Side {
 
   turned = @leveled(along, toward)
   (height, _bits) = @coordinate(turned, :y, good_bits: 0) else return :collinear
-  proof good_height_has_true_sign(self, turned, height.value(), _bits)
+  proof good_value_has_true_sign(self, turned, :y, height.value(), _bits)
   if height.sign() > 0 { :left } else { :right }
 }
 
 // Multiplying by the line's mirror image turns the line to face east, so its left is then up. The
-// result's y is the cross product of the two vectors.
+// result's y is the cross product of the two vectors, and its x is their dot product.
 inline fn Plane.leveled(self, along: Point, toward: Point) -> Point {
   claim result.order == @order()
   claim if along.parts() == 1 and toward.parts() == 1 {

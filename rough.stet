@@ -24,6 +24,9 @@ pub type Vector {
   pub readonly error: Error,
 }
 
+// Returns the vector turned counterclockwise by a right angle.
+pub fn Vector.quarter_turned(self) -> Vector { Vector { x: -@y, y: @x, error: @error } }
+
 // The lists are padded with zeros, to have an entry for every lane.
 pub type WordTable {
   cosines: List<Entry>,

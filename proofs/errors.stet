@@ -121,13 +121,13 @@ proof fn good_estimate(
   }
 }
 
-proof fn good_height_has_true_sign(plane: Plane, point: Point, height: Int, bits: Size) {
-  require plane.is_good_to(point, :y, height, bits, 0)
+proof fn good_value_has_true_sign(plane: Plane, point: Point, axis: Axis, value: Int, bits: Size) {
+  require plane.is_good_to(point, axis, value, bits, 0)
 
-  claim if height > 0 {
-    plane.height_has_sign(point, bits, 1)
+  claim if value > 0 {
+    plane.coordinate_has_sign(point, axis, bits, 1)
   } else {
-    plane.height_has_sign(point, bits, -1)
+    plane.coordinate_has_sign(point, axis, bits, -1)
   }
 }
 
