@@ -10,7 +10,7 @@
 
 pub module
 
-part division, geometry, ordering, certainty, proofs/motions, proofs/errors
+part division, geometry, ordering, crossings, certainty, proofs/motions, proofs/errors
 
 import big { Integer }
 import ./coefficient { Coefficient, value_at, zeros }
