@@ -31,3 +31,43 @@ fn Plane.scaled_cross(self, a: Point, b: Point) -> Point {
   upright = turned.sub(@reflect(turned, 0))
   @rotate(upright, 1).sub(@rotate(upright, -1))
 }
+
+// A stretch has two different ends, in the order in which the first segment passes them.
+pub type SegmentMeeting = nothing | point(Point) | stretch(Point, Point)
+
+// Returns what the segment from `a` to `b` shares with the one from `c` to `d`, ends included. A
+// segment whose ends are equal is that one point.
+pub fn Plane.meet_segments(self, a: Point, b: Point, c: Point, d: Point) -> SegmentMeeting {
+  require a.order == @order(), b.order == @order(), c.order == @order(), d.order == @order()
+
+  (side_c, side_d) = (@side(a, b, c), @side(a, b, d))
+  if side_c == side_d and side_c != :collinear { return :nothing }
+  (side_a, side_b) = (@side(c, d, a), @side(c, d, b))
+  if side_a == side_b and side_a != :collinear { return :nothing }
+  if side_a == side_b { return @overlap(a, b, c, d) }
+
+  // The segments share one point. If it's an end, that saves a division.
+  if side_a == :collinear { return :point(a) }
+  if side_b == :collinear { return :point(b) }
+  if side_c == :collinear { return :point(c) }
+  if side_d == :collinear { return :point(d) }
+  :crossing(point) = @meet_lines(a, b, c, d) else panic("a line that changes sides crosses")
+  :point(point)
+}
+
+// The same, for four points that are on one line.
+fn Plane.overlap(self, a: Point, b: Point, c: Point, d: Point) -> SegmentMeeting {
+  // A single point is outside a segment if both ends are the same way from it.
+  if a == b {
+    return if @compare_along(a, c, a, d) == :before { :nothing } else { :point(a) }
+  }
+
+  (near, far) = if @compare_along(a, b, c, d) == :after { (d, c) } else { (c, d) }
+  start = if @compare_along(a, b, a, near) == :before { near } else { a }
+  end = if @compare_along(a, b, far, b) == :before { far } else { b }
+  match @compare_along(a, b, start, end) {
+    :before => :stretch(start, end)
+    :level => :point(start)
+    :after => :nothing
+  }
+}

@@ -1,0 +1,141 @@
+import cyclotomic { Plane, Point, SegmentMeeting }
+import sim
+import tasks
+import ./fractions { fraction }
+import ./sides { small_negative }
+
+// Returns what the segment from [0, 0] to [4, 0] shares with another.
+fn shared_with(plane: Plane, c: [Int], d: [Int]) -> SegmentMeeting {
+  plane.meet_segments(plane.origin(), plane.point([4, 0]), plane.point(c), plane.point(d))
+}
+
+test "segments share nothing, a point or a stretch" {
+  plane = Plane(4)
+  :point(crossing) = shared_with(plane, [1, -1], [2, 2]) else panic("they cross")
+  expect "{crossing}" == "[4, 0] / 3 in 4 directions"
+  expect shared_with(plane, [6, 0], [2, 0]) == :stretch(plane.point([2, 0]), plane.point([4, 0]))
+  expect shared_with(plane, [4, 0], [6, 0]) == :point(plane.point([4, 0]))
+  expect shared_with(plane, [3, 0], [3, 0]) == :point(plane.point([3, 0]))
+  expect shared_with(plane, [5, -1], [5, 1]) == :nothing
+  expect shared_with(plane, [5, 0], [6, 0]) == :nothing
+  expect shared_with(plane, [3, 1], [3, 1]) == :nothing
+}
+
+// Counts the places where a regular polygon's diagonals cross, and those of them that are whole.
+fn crossings_inside(order: Int) -> (Int, Int) {
+  plane = Plane(order)
+  corners = List.filled_by(order, k => plane.unit(k))
+  var chords = List<(Point, Point)>(), places = Set<Point>()
+  for k, a in corners {
+    for b in corners[..k] { chords.push((a, b)) }
+  }
+
+  for k, (a, b) in chords {
+    for (c, d) in chords[..k] {
+      if plane.meet_segments(a, b, c, d) is :point(place) and not corners.has(place) {
+        places.add(place)
+      }
+    }
+  }
+
+  (places.size, places.count(place => place.denominator().to_int() == 1))
+}
+
+test crossings_inside {
+  7  => (35, 35)
+  12 => (301, 121)
+  30 => (16_801, 10_531)
+}
+
+// A grid that's wide enough for four points in a row, and high enough for a crossing in the middle.
+const columns = 4
+const rows = 3
+
+data Cell { x: Int, y: Int }
+
+// The place (x / parts, y / parts).
+data Spot { x: Int, y: Int, parts: Int }
+
+fn is_on_segment(spot: Spot, c: Cell, d: Cell) -> Bool {
+  (cx, cy) = (c.x * spot.parts - spot.x, c.y * spot.parts - spot.y)
+  (dx, dy) = (d.x * spot.parts - spot.x, d.y * spot.parts - spot.y)
+  cx * dy == cy * dx and cx * dx <= 0 and cy * dy <= 0
+}
+
+// Returns, in order, each fraction of the way along a segment at which another could meet it.
+fn stops() -> List<(Int, Int)> {
+  var all = List<(Int, Int)>()
+  for parts in 1..=2 * (columns - 1) * (rows - 1) {
+    for gone in 0..=parts {
+      if gone.gcd(parts) == 1 { all.push((gone, parts)) }
+    }
+  }
+
+  all.sort_with((p, q) => p.0 * q.1 < q.0 * p.1)
+  all
+}
+
+const every_stop: List<(Int, Int)> = stops()
+
+// Walks from `a` to `b`, and returns the stops that are on the other segment.
+fn shared_spots(a: Cell, b: Cell, c: Cell, d: Cell) -> List<Spot> {
+  every_stop.filter_map(((gone, parts)) => {
+    spot = Spot { x: a.x * parts + (b.x - a.x) * gone, y: a.y * parts + (b.y - a.y) * gone, parts }
+    if is_on_segment(spot, c, d) { some(spot) } else { none }
+  })
+}
+
+// Where the grid lies in a plane. Slanting or squashing it doesn't change what meets what.
+data Frame { corner: Point, across: Point, up: Point }
+
+fn Frame.place(self, plane: Plane, spot: Spot) -> Point {
+  offset = @across.scale(spot.x).add(@up.scale(spot.y))
+  @corner.add(plane.mul(offset, fraction(plane, [1], spot.parts) else panic("there are parts")))
+}
+
+fn agrees_on_every_pair(plane: Plane, frame: Frame) -> Bool {
+  cells = List.filled_by(columns * rows, k => Cell { x: k % columns, y: k / columns })
+  points = cells.map(cell => frame.place(plane, Spot { x: cell.x, y: cell.y, parts: 1 }))
+  pairs = List.filled_by(cells.size * cells.size, k => (k / cells.size, k % cells.size))
+  for (a, b) in pairs {
+    for (c, d) in pairs {
+      spots = shared_spots(cells[a], cells[b], cells[c], cells[d])
+      var expected: SegmentMeeting = :nothing
+      if spots.first() is some(first) and spots.last() is some(last) {
+        (start, end) = (frame.place(plane, first), frame.place(plane, last))
+        expected = if start == end { :point(start) } else { :stretch(start, end) }
+      }
+
+      if plane.meet_segments(points[a], points[b], points[c], points[d]) != expected {
+        return false
+      }
+    }
+  }
+
+  true
+}
+
+test "every two segments of a small grid share what a walk along the first one finds" {
+  plane = Plane(each(3, 4, 11))
+  expect agrees_on_every_pair(plane, Frame {
+    corner: plane.origin(),
+    across: plane.unit(0),
+    up: plane.unit(1),
+  })
+}
+
+test "so do those of a grid of fractions that's squashed to a hair, either way" {
+  plane = Plane(12)
+  var hair = small_negative(plane)
+  for _ in 0..6 { hair = plane.mul(hair, hair) }
+  (corner, long) = (try fraction(plane, [3, -1, 2], 7), try fraction(plane, [1, 2, 0, 3], 2))
+  (across, up) = each((long, hair), (hair, long))
+  expect agrees_on_every_pair(plane, Frame { corner, across, up })
+}
+
+test "another plane's points make no segment" {
+  sim.allow_panics(1)
+  (plane, stranger) = (Plane(12), Plane(5).unit(1))
+  origin = plane.origin()
+  expect tasks.isolated(() => plane.meet_segments(origin, origin, origin, stranger)) fails _
+}
