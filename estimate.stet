@@ -3,7 +3,7 @@
 import big { Integer }
 import ./coefficient { Coefficient, value_at }
 import ./cosines { entry_at }
-import ./sums { error_is_bounded, size_of, sum_below }
+import ./sums { error_is_bounded, size_of, spread, sum_below }
 
 // The true value is within `error` of `value`.
 pub data Estimate { value: Integer, error: Integer }
@@ -31,6 +31,19 @@ pub fn Estimate.of(amounts: [Coefficient], entries: [Integer]) -> Estimate {
 
 // Returns true if the value is more than 2^bits times the error. With 0 bits, its sign is certain.
 pub fn Estimate.is_good_to(self, bits: Size) -> Bool { @value.abs().compare(@error.shl(bits)) > 0 }
+
+pub fn Estimate.add(self, other: Estimate) -> Estimate {
+  Estimate { value: @value.add(other.value), error: @error.add(other.error) }
+}
+
+pub fn Estimate.mul(self, other: Estimate) -> Estimate {
+  claim result.value.value() == @value.value() * other.value.value()
+  claim result.error.value()
+    == spread(@value.value(), @error.value(), other.value.value(), other.error.value())
+
+  error = @error.mul(other.value.abs().add(other.error)).add(other.error.mul(@value.abs()))
+  Estimate { value: @value.mul(other.value), error }
+}
 
 spec fn dot(amounts: [Coefficient], entries: [Int]) -> Int {
   sum_below(amounts.size, k => value_at(amounts, k) * (entries.get(k) else 0))

@@ -1,5 +1,4 @@
-import big { Integer }
-import cyclotomic { Plane, Precedence }
+import cyclotomic { Plane, Point, Precedence }
 import sim
 import tasks
 import ./fractions { fraction, point_of }
@@ -59,9 +58,52 @@ test "a point a hair from level is in the right order, however fine the hair" {
   }
 }
 
+fn sorts_as_pairs_compare(plane: Plane, from: Point, to: Point, points: [Point]) -> Bool {
+  var expected = copy points
+  expected.sort_with((p, q) => plane.compare_along(from, to, p, q) == :before)
+  plane.sorted_along(from, to, points) == expected
+}
+
+test "sorting keeps level points in the order that they had" {
+  plane = Plane(7)
+  u = List.filled_by(7, k => plane.unit(k))
+  expect plane.sorted_along(plane.origin(), u[0], u) == [3, 4, 2, 5, 1, 6, 0].map(k => u[k])
+  expect plane.sorted_along(u[0], plane.origin(), u) == [0, 1, 6, 2, 5, 3, 4].map(k => u[k])
+  expect plane.sorted_along(u[0], u[0], u) == u
+  expect plane.sorted_along(u[0], u[1], []).is_empty()
+}
+
+test "sorting agrees with comparing pairs" (
+  choice: OrderChoice,
+  from: Share,
+  to: Share,
+  shares: List<Share>,
+) {
+  plane = Plane(orders[choice])
+  points = shares.map(share => point_of(plane, share))
+  expect sorts_as_pairs_compare(plane, point_of(plane, from), point_of(plane, to), points)
+}
+
+// These pass from what the plane's own cosines can tell apart to what they can't.
+test "so does sorting points that are a hair apart, or along a hair" {
+  plane = Plane(each(7, 12))
+  (origin, along) = (plane.origin(), plane.point([1, 2, 0, 3]))
+  shrink = each(small_negative(plane), try fraction(plane, [-2], 7))
+  across = plane.rotate(along, 1).sub(plane.rotate(along, -1))
+  middle = try fraction(plane, [3, -1, 2], 7)
+  var hair = copy along
+  for _ in 0..200 {
+    points = [middle.add(hair), middle.add(across), middle, middle.sub(hair), middle.sub(across)]
+    expect sorts_as_pairs_compare(plane, origin, along, points)
+    expect sorts_as_pairs_compare(plane, origin, hair, points)
+    hair = plane.mul(hair, shrink)
+  }
+}
+
 test "another plane's points can't be put in order" {
-  sim.allow_panics(1)
+  sim.allow_panics(2)
   (plane, stranger) = (Plane(12), Plane(5).unit(1))
   origin = plane.origin()
   expect tasks.isolated(() => plane.compare_along(origin, origin, stranger, stranger)) fails _
+  expect tasks.isolated(() => plane.sorted_along(origin, origin, [stranger])) fails _
 }
