@@ -122,11 +122,18 @@ internal inline fn Point.lanes(self) -> Lanes? {
 }
 
 // Lends the coefficients to `use` as a slice, whichever form they're in, and copies no wide ones.
-internal fn Point.with_amounts<R: Owned>(self, use: fn([Coefficient]) -> R) -> R {
+internal inline fn Point.with_amounts<R: Owned>(self, use: fn([Coefficient]) -> R) -> R {
   match @form {
     :packed(lanes) => use(lanes[..@degree].map(lane => Coefficient(lane)))
-    :listed(amounts) => use(amounts)
-    :fraction(ratio) => use(ratio.value.amounts)
+    :listed(_) | :fraction(_) => use(@heap_amounts())
+  }
+}
+
+inline fn Point.heap_amounts(self) -> [Coefficient] {
+  match @form {
+    :packed(_) => []
+    :listed(amounts) => amounts
+    :fraction(ratio) => ratio.value.amounts
   }
 }
 
@@ -191,7 +198,8 @@ pub fn Point.add(self, other: Point) -> Point {
     return @with_words(packed.words_by(k => a[k] + b[k]))
   }
 
-  @combine(other, (a, b) => a.add(b)).over(@common_denominator(other))
+  if @is_whole() and other.is_whole() { return @combine(other, (a, b) => a.add(b)) }
+  @cross_multiplied(other, 1).over(@common_denominator(other))
 }
 
 pub fn Point.sub(self, other: Point) -> Point {
@@ -210,7 +218,8 @@ pub fn Point.sub(self, other: Point) -> Point {
     return @with_words(packed.words_by(k => a[k] - b[k]))
   }
 
-  @combine(other, (a, b) => a.sub(b)).over(@common_denominator(other))
+  if @is_whole() and other.is_whole() { return @combine(other, (a, b) => a.sub(b)) }
+  @cross_multiplied(other, -1).over(@common_denominator(other))
 }
 
 // Returns a whole vector that points from here toward the other point. It's their difference times
@@ -224,7 +233,7 @@ internal inline fn Point.heading_to(self, other: Point) -> Point {
   }
 
   if @is_whole() and other.is_whole() { return other.sub(self) }
-  other.combine(self, (a, b) => a.sub(b))
+  other.cross_multiplied(self, -1)
 }
 
 internal inline fn Point.common_denominator(self, other: Point) -> Coefficient {
@@ -233,14 +242,22 @@ internal inline fn Point.common_denominator(self, other: Point) -> Coefficient {
   @stored_denominator().mul(other.stored_denominator())
 }
 
-// Combines the numerators that two points have over their common denominator.
-fn Point.combine(self, other: Point, f: fn(Coefficient, Coefficient) -> Coefficient) -> Point {
-  amounts = @with_amounts(a => other.with_amounts(b => {
-    if @is_whole() and other.is_whole() { return List.filled_by(a.size, k => f(a[k], b[k])) }
-    (under_a, under_b) = (@stored_denominator(), other.stored_denominator())
-    List.filled_by(a.size, k => f(a[k].mul(under_b), b[k].mul(under_a)))
-  }))
+// Returns this point plus `sign` times the other, multiplied by both denominators.
+fn Point.cross_multiplied(self, other: Point, sign: Int) -> Point {
+  proved require @order == other.order
 
+  claim result.order == @order, result.parts() == 1
+  claim every k in 0..@count() {
+    result.amount(k) == @amount(k) * other.parts() + sign * (other.amount(k) * @parts())
+  }
+
+  (own_factor, other_factor) =
+    (other.stored_denominator(), @stored_denominator().mul(Coefficient(sign)))
+  @combine(other, (a, b) => a.mul(own_factor).add(b.mul(other_factor)))
+}
+
+fn Point.combine(self, other: Point, f: fn(Coefficient, Coefficient) -> Coefficient) -> Point {
+  amounts = @with_amounts(a => other.with_amounts(b => List.filled_by(a.size, k => f(a[k], b[k]))))
   Point.from_reduced(@order, amounts)
 }
 
