@@ -139,6 +139,14 @@ pub inline fn Coefficient.add_product(edit self, a: Coefficient, b: Coefficient)
   self = Coefficient.from_big(@added_to(wide_product(a, b)))
 }
 
+// Lends the digits of the number's size to `use`, in base 2^64 and with the lowest first.
+pub inline fn Coefficient.with_limbs<R: Owned>(self, use: fn([u64]) -> R) -> R {
+  match @digits {
+    :word(number) => use([u64(i128(number).abs())])
+    :wide(number) => use(number.value.magnitude.limbs)
+  }
+}
+
 // Returns this number times `factor`.
 pub fn Coefficient.times_big(self, factor: Integer) -> Integer {
   claim result.value() == @value() * factor.value()

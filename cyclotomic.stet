@@ -14,6 +14,7 @@ part division, geometry, ordering, crossings, certainty, proofs/motions, proofs/
 
 import big { Integer }
 import ./coefficient { Coefficient, value_at, zeros }
+import ./columns
 import ./cosines { Table, Truth, entry_at, table_of }
 import ./estimate { Estimate }
 import ./packed { Directions, Lanes, lane_at, lane_count }
@@ -163,6 +164,7 @@ fn polynomial_product(a: [Coefficient], b: [Coefficient]) -> List<Coefficient> {
     result[m].value() == sum_below(a.size, i => value_at(a, i) * value_at(b, m - i))
   }
 
+  if columns.suits(a, b) { return columns.product(a, b) }
   var product = zeros(a.size + b.size - 1)
   for i, x in a {
     invariant every m in 0..product.size {
