@@ -10,7 +10,14 @@
 
 pub module
 
-part division, geometry, ordering, crossings, certainty, proofs/motions, proofs/errors
+part division
+part geometry
+part ordering
+part crossings
+part certainty
+part proofs/motions
+part proofs/errors
+part proofs/precedence
 
 import big { Integer }
 import ./coefficient { Coefficient, value_at, zeros }
@@ -22,7 +29,8 @@ import ./point { equal_exactly_when_amounts_are }
 import ./relation { Relation }
 import ./rough { WordTable }
 import ./sums {
-  convolution, error_is_bounded, is_within, same_terms, size_of, sum_below, zeros_add_nothing,
+  convolution, error_is_bounded, is_within, linear, product_error, same_terms, size_of, sum_below,
+  zeros_add_nothing,
 }
 
 pub type Order = relation.Order
@@ -204,14 +212,16 @@ pub fn Plane.rotate(self, point: Point, steps: Int) -> Point {
 }
 
 pub fn Plane.rotate_about(self, center: Point, point: Point, steps: Int) -> Point {
-  spec arm = point.sub(center)
-
   claim result.order == @order()
   claim every k in 0..@degree() {
-    is_offset(result, center, k, @turned(arm, steps, k), arm.parts())
+    is_offset(result, center, k, @turned(point.sub(center), steps, k), point.sub(center).parts())
   }
 
-  @rotate(point.sub(center), steps).add(center)
+  arm = point.sub(center)
+  moved = @rotate(arm, steps)
+  end = moved.add(center)
+  proof adds_offset(end, center, moved, k => @turned(arm, steps, k), arm.parts())
+  end
 }
 
 // Reflects a point in a line through the origin. Mirrors can lie between two directions, so the
@@ -235,14 +245,22 @@ pub fn Plane.reflect(self, point: Point, half_steps: Int) -> Point {
 }
 
 pub fn Plane.reflect_about(self, center: Point, point: Point, half_steps: Int) -> Point {
-  spec arm = point.sub(center)
-
   claim result.order == @order()
   claim every k in 0..@degree() {
-    is_offset(result, center, k, @mirrored(arm, half_steps, k), arm.parts())
+    is_offset(
+      result,
+      center,
+      k,
+      @mirrored(point.sub(center), half_steps, k),
+      point.sub(center).parts(),
+    )
   }
 
-  @reflect(point.sub(center), half_steps).add(center)
+  arm = point.sub(center)
+  moved = @reflect(arm, half_steps)
+  end = moved.add(center)
+  proof adds_offset(end, center, moved, k => @mirrored(arm, half_steps, k), arm.parts())
+  end
 }
 
 // Returns the same place as a point of this plane, given a point of a plane whose order divides

@@ -15,12 +15,14 @@ pub fn Plane.compare_along(self, from: Point, to: Point, p: Point, q: Point) -> 
   if @locate(along) is some(a) and @locate(apart) is some(b) {
     // A vector points forward if a quarter turn leaves it pointing left.
     if rough.is_left_turn(a, b.quarter_turned()) is some(is_forward) {
+      proof first_look_is_right(self, along, apart, a, b)
       return if is_forward { :before } else { :after }
     }
   }
 
   turned = @leveled(along, apart)
   (lead, _bits) = @coordinate(turned, :x, good_bits: 0) else return :level
+  proof good_value_has_true_sign(self, turned, :x, lead.value(), _bits)
   if lead.sign() > 0 { :before } else { :after }
 }
 

@@ -296,11 +296,16 @@ internal fn Point.times_ratio(self, top: Coefficient, bottom: Coefficient) -> Po
 // Splits the numerator into a positive number and a whole point, which is as small as it can be.
 // Returns none for the origin.
 internal fn Point.factored(self) -> (Coefficient, Point)? {
-  @with_amounts(amounts => {
-    factor = fraction.common_factor(amounts, Coefficient(0))
-    if factor.is_zero() { return none }
-    some((factor, Point.from_reduced(@order, fraction.divided(amounts, factor))))
-  })
+  claim (result is none) == every k in 0..@count() { @amount(k) == 0 }
+  claim if result is some((factor, rest)) {
+    factor.value() > 0
+      and rest.order == @order
+      and rest.parts() == 1
+      and every k in 0..@count() { rest.amount(k) * factor.value() == @amount(k) }
+  }
+
+  (factor, rest) = try @with_amounts(amounts => fraction.factored(amounts))
+  (factor, Point.from_reduced(@order, rest))
 }
 
 // Returns the numerator as a number, or none if it has steps in any direction but the first.
@@ -321,9 +326,35 @@ pub proof fn equal_exactly_when_amounts_are(a: Point, b: Point) {
     == (a.order == b.order
       and every k in 0..a.count() { a.amount(k) * b.parts() == b.amount(k) * a.parts() })
 
-  if a.form is :listed(x) and b.form is :listed(y) and x.size == y.size {
+  if a.order != b.order { return }
+  if not every k in 0..a.count() { a.amount(k) * b.parts() == b.amount(k) * a.parts() } { return }
+  denominator_is_least(a, b)
+  denominator_is_least(b, a)
+  prove every k in 0..a.count() { a.amount(k) == b.amount(k) }
+
+  coefficient.one_form_for_each_value(a.stored_denominator(), b.stored_denominator())
+  (x, y) = (a.heap_amounts(), b.heap_amounts())
+  if x.size == y.size {
     prove every k in 0..x.size { (x[k] == y[k]) == (a.amount(k) == b.amount(k)) } by {
       coefficient.one_form_for_each_value(x[k], y[k])
     }
   }
+}
+
+proof fn denominator_is_least(a: Point, b: Point) {
+  require every k in 0..a.count() { a.amount(k) * b.parts() == b.amount(k) * a.parts() }
+
+  claim a.parts() <= b.parts()
+
+  if a.form is :fraction(ratio) {
+    fraction.has_least_denominator(ratio.value, k => b.amount(k), b.parts())
+  }
+}
+
+internal proof fn Point.has_equal_ratio(self, k: Int, a: Int, b: Int, c: Int, d: Int) {
+  require @has_ratio(k, a, b), a * d == c * b, b >= 1, d != 1 or b == 1
+
+  claim @has_ratio(k, c, d)
+
+  prove b * (@amount(k) * d) == b * (c * @parts())
 }

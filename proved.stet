@@ -4,7 +4,7 @@ part proofs/turns
 
 import ./cyclotomic { Order, Plane, Point }
 import ./point as points
-import ./sums { only_term, regroup, same_terms, sum_below }
+import ./sums { in_proportion, only_term, regroup, same_terms, sum_below }
 
 // In a plane whose steps follow on, any rotations at all add up, and a full turn restores a point.
 pub fn rotate_by_each(plane: Plane, start: Point, turns: [Int]) -> Point {
@@ -14,11 +14,13 @@ pub fn rotate_by_each(plane: Plane, start: Point, turns: [Int]) -> Point {
   claim if steps_follow_on(plane) and turns.sum().floor_mod(plane.order()) == 0 { result == start }
 
   var point = copy start
+  proof whole_turn_changes_nothing(plane, start, 0)
   for done, steps in turns {
     invariant if steps_follow_on(plane) { is_turned(plane, start, turns[..done].sum(), point) }
 
-    proof turns_add_up(plane, start, turns[..done].sum(), point, steps)
+    spec middle = point
     point = plane.rotate(point, steps)
+    proof turns_add_up(plane, start, turns[..done].sum(), middle, steps, point)
   }
 
   proof whole_turn_changes_nothing(plane, start, turns.sum())
@@ -27,7 +29,9 @@ pub fn rotate_by_each(plane: Plane, start: Point, turns: [Int]) -> Point {
 }
 
 spec fn is_turned(plane: Plane, start: Point, steps: Int, end: Point) -> Bool {
-  every k in 0..plane.degree() { end.amount(k) == plane.turned(start, steps, k) }
+  every k in 0..plane.degree() {
+    end.has_ratio(k, plane.turned(start, steps, k), start.parts())
+  }
 }
 
 // Turning each step by one gives the next. That's so because the polynomial divides z^order - 1,

@@ -36,6 +36,27 @@ pub proof fn linear(count: Int, f: fn(Int) -> Int, factor: Int, g: fn(Int) -> In
   if count > 0 { linear(count - 1, f, factor, g) }
 }
 
+// If `f` and `g` are in proportion, so are their weighted sums.
+pub proof fn in_proportion(
+  count: Int,
+  f: fn(Int) -> Int,
+  f_scale: Int,
+  g: fn(Int) -> Int,
+  g_scale: Int,
+  weight: fn(Int) -> Int,
+) {
+  require every i in 0..count { f(i) * f_scale == g(i) * g_scale }
+  decreases max(count, 0)
+
+  claim sum_below(count, i => f(i) * weight(i)) * f_scale
+    == sum_below(count, i => g(i) * weight(i)) * g_scale
+
+  if count <= 0 { return }
+  last = count - 1
+  in_proportion(last, f, f_scale, g, g_scale, weight)
+  prove f(last) * weight(last) * f_scale == g(last) * weight(last) * g_scale
+}
+
 proof fn shifted(count: Int, shift: Int, b: fn(Int) -> Int, weight: fn(Int) -> Int) {
   require 0 <= shift <= count, every m in 0..shift { b(m - shift) == 0 }
   decreases count

@@ -137,3 +137,27 @@ internal proof fn Plane.steps_repeat(self, turn: Int, offset: Int, k: Int) {
 
   relation.steps_repeat(@relation, turn, offset, k)
 }
+
+proof fn adds_offset(end: Point, center: Point, moved: Point, top: fn(Int) -> Int, bottom: Int) {
+  require bottom >= 1, every k in 0..center.count() { moved.has_ratio(k, top(k), bottom) }
+  require every k in 0..center.count() { is_offset(end, center, k, moved.amount(k), moved.parts()) }
+
+  claim every k in 0..center.count() { is_offset(end, center, k, top(k), bottom) } by {
+    same_offset(end, center, moved, k, top(k), bottom)
+  }
+}
+
+proof fn same_offset(end: Point, center: Point, moved: Point, k: Int, top: Int, bottom: Int) {
+  require bottom >= 1, moved.has_ratio(k, top, bottom)
+  require is_offset(end, center, k, moved.amount(k), moved.parts())
+
+  claim is_offset(end, center, k, top, bottom)
+
+  end.has_equal_ratio(
+    k,
+    center.amount(k) * moved.parts() + moved.amount(k) * center.parts(),
+    center.parts() * moved.parts(),
+    center.amount(k) * bottom + top * center.parts(),
+    center.parts() * bottom,
+  )
+}

@@ -5,7 +5,9 @@ part of proved
 proof fn whole_turn_changes_nothing(plane: Plane, point: Point, steps: Int) {
   require point.order == plane.order()
 
-  claim if steps.floor_mod(plane.order()) == 0 { is_turned(plane, point, steps, point) }
+  claim if steps.floor_mod(plane.order()) == 0 {
+    every k in 0..plane.degree() { point.amount(k) == plane.turned(point, steps, k) }
+  }
 
   if steps.floor_mod(plane.order()) != 0 { return }
   prove every k in 0..plane.degree() { point.amount(k) == plane.turned(point, steps, k) } by {
@@ -102,32 +104,63 @@ proof fn any_step_turns(plane: Plane, direction: Int, steps: Int, k: Int) {
   plane.steps_repeat(steps, direction, k)
 }
 
-proof fn turns_add_up(plane: Plane, start: Point, first: Int, middle: Point, second: Int) {
+proof fn turned_twice(plane: Plane, start: Point, first: Int, second: Int, k: Int) {
+  require steps_follow_on(plane), start.order == plane.order(), 0 <= k < plane.degree()
+
+  claim sum_below(plane.degree(), j => plane.turned(start, first, j) * plane.step(second + j, k))
+    == plane.turned(start, first + second, k)
+
+  prove every i in 0..plane.degree() {
+    turned_step(plane, first + i, second, k) == plane.step(first + second + i, k)
+  } by {
+    any_step_turns(plane, first + i, second, k)
+  }
+
+  regroup(
+    plane.degree(),
+    i => start.amount(i),
+    (i, j) => plane.step(first + i, j),
+    j => plane.step(second + j, k),
+    j => plane.turned(start, first, j),
+    i => plane.step(first + second + i, k),
+  )
+}
+
+proof fn turns_add_up(
+  plane: Plane,
+  start: Point,
+  first: Int,
+  middle: Point,
+  second: Int,
+  end: Point,
+) {
   require start.order == plane.order(), middle.order == plane.order()
+  require is_turned(plane, middle, second, end)
 
   claim if steps_follow_on(plane) and is_turned(plane, start, first, middle) {
-    every k in 0..plane.degree() {
-      plane.turned(middle, second, k) == plane.turned(start, first + second, k)
-    }
+    is_turned(plane, start, first + second, end)
   }
 
   if not (steps_follow_on(plane) and is_turned(plane, start, first, middle)) { return }
   prove every k in 0..plane.degree() {
-    plane.turned(middle, second, k) == plane.turned(start, first + second, k)
+    end.has_ratio(k, plane.turned(start, first + second, k), start.parts())
   } by {
-    prove every i in 0..plane.degree() {
-      turned_step(plane, first + i, second, k) == plane.step(first + second + i, k)
-    } by {
-      any_step_turns(plane, first + i, second, k)
-    }
-
-    regroup(
+    turned_twice(plane, start, first, second, k)
+    in_proportion(
       plane.degree(),
-      i => start.amount(i),
-      (i, j) => plane.step(first + i, j),
-      j => plane.step(second + j, k),
       j => middle.amount(j),
-      i => plane.step(first + second + i, k),
+      start.parts(),
+      j => plane.turned(start, first, j),
+      middle.parts(),
+      j => plane.step(second + j, k),
+    )
+    prove middle.has_ratio(k, plane.turned(start, first, k), start.parts())
+    end.has_equal_ratio(
+      k,
+      plane.turned(middle, second, k),
+      middle.parts(),
+      plane.turned(start, first + second, k),
+      start.parts(),
     )
   }
 }
