@@ -17,7 +17,7 @@ part crossings
 part certainty
 part proofs/motions
 part proofs/errors
-part proofs/precedence
+part proofs/precedence, proofs/turns, proofs/quotients
 
 import big { Integer }
 import ./coefficient { Coefficient, value_at, zeros }
@@ -29,8 +29,8 @@ import ./point { equal_exactly_when_amounts_are }
 import ./relation { Relation }
 import ./rough { WordTable }
 import ./sums {
-  convolution, error_is_bounded, is_within, linear, product_error, same_terms, size_of, sum_below,
-  zeros_add_nothing,
+  convolution, error_is_bounded, in_proportion, is_within, linear, only_term, product_error,
+  ratios_chain, regroup, same_terms, size_of, sum_below, zeros_add_nothing,
 }
 
 pub type Order = relation.Order
@@ -89,6 +89,25 @@ pub spec fn Plane.product(self, a: Point, b: Point, k: Int) -> Int {
 // In coefficient k, the point is `top / bottom` from the center.
 pub spec fn is_offset(point: Point, center: Point, k: Int, top: Int, bottom: Int) -> Bool {
   point.has_ratio(k, center.amount(k) * bottom + top * center.parts(), center.parts() * bottom)
+}
+
+internal spec fn is_turned(plane: Plane, start: Point, steps: Int, end: Point) -> Bool {
+  every k in 0..plane.degree() {
+    end.has_ratio(k, plane.turned(start, steps, k), start.parts())
+  }
+}
+
+// Turning each step by one gives the next. That's so because the polynomial divides z^order - 1,
+// which isn't proved for all orders.
+internal spec fn steps_follow_on(plane: Plane) -> Bool {
+  every direction in 0..plane.order() { follows_on(plane, direction, 1) }
+}
+
+internal spec fn follows_on(plane: Plane, direction: Int, steps: Int) -> Bool {
+  every k in 0..plane.degree() {
+    sum_below(plane.degree(), i => plane.step(direction, i) * plane.step(steps + i, k))
+      == plane.step(direction + steps, k)
+  }
 }
 
 pub fn Plane.origin(self) -> Point {

@@ -13,11 +13,19 @@ pub fn Plane.div(self, a: Point, b: Point) -> Point? {
 
   claim (result is none) == b.is_origin()
   claim if result is some(quotient) { quotient.order == @order() }
+  claim if steps_follow_on(self) and result is some(quotient) {
+    every k in 0..@degree() {
+      @product(quotient, b, k) * a.parts() == a.amount(k) * (quotient.parts() * b.parts())
+    }
+  }
 
   // A factor that stayed in the divisor would be raised to the power of the plane's degree.
   (factor, divisor) = try b.factored()
+  spec rest = divisor
   (top, bottom) = @rationalized(a.numerator(), divisor)
-  top.times_ratio(b.stored_denominator(), bottom.mul(factor).mul(a.stored_denominator()))
+  ratio = top.times_ratio(b.stored_denominator(), bottom.mul(factor).mul(a.stored_denominator()))
+  proof factors_cancel(self, a, b, factor.value(), rest, top, bottom.value(), ratio)
+  ratio
 }
 
 // Returns a point and a number whose ratio is that of two whole points.
@@ -26,32 +34,53 @@ pub fn Plane.div(self, a: Point, b: Point) -> Point? {
 // length, each of which leaves the divisor with fewer conjugates, so it needs about as many as the
 // sum of the degree's prime factors. Long cycles go first, while the coefficients are small.
 fn Plane.rationalized(self, take dividend: Point, take divisor: Point) -> (Point, Coefficient) {
+  proved require is_whole_in(self, dividend), is_whole_in(self, divisor)
+
+  spec a = old dividend
+  spec b = old divisor
+  claim result.0.order == @order(), result.1.value() != 0
+  claim if steps_follow_on(self) {
+    every k in 0..@degree() { @product(b, result.0, k) == a.amount(k) * result.1.value() }
+  }
+
+  proof products_commute(self, a, b)
   var top = dividend, bottom = divisor
   primes = relation.distinct_primes(@relation.degree)
   for base in 2..@order() {
+    invariant is_same_ratio(self, a, b, top, bottom)
+
     if base.gcd(@order()) != 1 { continue }
     if bottom.as_number() is not none { break }
 
     // The base to the power of the degree is 1, which moves no point.
     var exponent = @degree()
     for prime in reverse primes {
+      invariant is_same_ratio(self, a, b, top, bottom)
+
       while exponent % prime == 0 {
+        invariant is_same_ratio(self, a, b, top, bottom)
+
         exponent /= prime
         others = @rest_of_cycle(bottom, @power(base, exponent), prime) else continue
+        spec before = (top, bottom)
         top = @mul(others, top)
         bottom = @mul(others, bottom)
+        proof same_factor_keeps_ratio(self, a, b, others, before, (top, bottom))
       }
     }
   }
 
   number = bottom.as_number() else panic("a product of all the conjugates is a whole number")
   if number.is_zero() { panic("no conjugate of a divisor is the origin") }
+  proof number_scales(self, a, bottom)
   (top, number)
 }
 
 // Conjugating a point by `multiplier` comes back to it after `length` times. Returns the product of
 // the points on the way, or none if it doesn't move.
 fn Plane.rest_of_cycle(self, point: Point, multiplier: Int, length: Int) -> Point? {
+  claim if result is some(others) { is_whole_in(self, others) }
+
   if multiplier == 1 { return none }
   first = @conjugate(point, multiplier)
   if first == point { return none }
@@ -59,6 +88,8 @@ fn Plane.rest_of_cycle(self, point: Point, multiplier: Int, length: Int) -> Poin
   // Conjugating the product of the first few gives that of the next few, so their count can double.
   var product = copy first, count = 1
   for bit in reverse 0..(length - 1).bit_width() - 1 {
+    invariant is_whole_in(self, product)
+
     product = @mul(product, @conjugate(product, @power(multiplier, count)))
     count = (length - 1) >> bit
     if count % 2 == 1 { product = @mul(first, @conjugate(product, multiplier)) }
@@ -68,6 +99,8 @@ fn Plane.rest_of_cycle(self, point: Point, multiplier: Int, length: Int) -> Poin
 }
 
 fn Plane.conjugate(self, point: Point, multiplier: Int) -> Point {
+  claim is_whole_in(self, result)
+
   @redirect(point, direction => @times(direction, multiplier))
 }
 

@@ -1,10 +1,11 @@
 // Rules about several calls, proved from the claims of each. No caller needs to import this.
 
-part proofs/turns
-
-import ./cyclotomic { Order, Plane, Point }
+import ./cyclotomic {
+  Order, Plane, Point, is_turned, steps_follow_on, turns_add_up, unit_follows_on,
+  whole_turn_changes_nothing,
+}
 import ./point as points
-import ./sums { in_proportion, only_term, regroup, same_terms, sum_below }
+import ./sums { ratios_chain }
 
 // In a plane whose steps follow on, any rotations at all add up, and a full turn restores a point.
 pub fn rotate_by_each(plane: Plane, start: Point, turns: [Int]) -> Point {
@@ -26,25 +27,6 @@ pub fn rotate_by_each(plane: Plane, start: Point, turns: [Int]) -> Point {
   proof whole_turn_changes_nothing(plane, start, turns.sum())
   proof points.equal_exactly_when_amounts_are(point, start)
   point
-}
-
-spec fn is_turned(plane: Plane, start: Point, steps: Int, end: Point) -> Bool {
-  every k in 0..plane.degree() {
-    end.has_ratio(k, plane.turned(start, steps, k), start.parts())
-  }
-}
-
-// Turning each step by one gives the next. That's so because the polynomial divides z^order - 1,
-// which isn't proved for all orders.
-spec fn steps_follow_on(plane: Plane) -> Bool {
-  every direction in 0..plane.order() { follows_on(plane, direction, 1) }
-}
-
-spec fn follows_on(plane: Plane, direction: Int, steps: Int) -> Bool {
-  every k in 0..plane.degree() {
-    sum_below(plane.degree(), i => plane.step(direction, i) * plane.step(steps + i, k))
-      == plane.step(direction + steps, k)
-  }
 }
 
 fn try_every_step(plane: Plane) -> Bool {
@@ -79,7 +61,7 @@ fn try_orders(limit: u32) -> Tried {
 // The compiler works this out, so a proof knows how far it got.
 const tried: Tried = try_orders(60)
 
-// For these orders, the rule about a full turn has no condition.
+// For these orders, the rules about a full turn and a quotient have no condition.
 pub proof fn steps_follow_on_in_small_planes(order: Order) {
   require order <= 60
 
@@ -104,4 +86,31 @@ pub proof fn lifting_into_its_own_plane_moves_no_point(plane: Plane, point: Poin
   whole_turn_changes_nothing(plane, point, 0)
   prove plane.order() / point.order == 1
   if plane.lift(point) returns some(lifted) { points.equal_exactly_when_amounts_are(lifted, point) }
+}
+
+pub proof fn quotient_times_divisor_is_dividend(plane: Plane, a: Point, b: Point) {
+  require steps_follow_on(plane), a.order == plane.order(), b.order == plane.order()
+
+  claim if plane.div(a, b) returns some(quotient) {
+    if plane.mul(quotient, b) returns product { product == a }
+  }
+
+  if plane.div(a, b) returns some(quotient) {
+    if plane.mul(quotient, b) returns product {
+      prove every k in 0..plane.degree() {
+        product.amount(k) * a.parts() == a.amount(k) * product.parts()
+      } by {
+        ratios_chain(
+          product.amount(k),
+          product.parts(),
+          plane.product(quotient, b, k),
+          quotient.parts() * b.parts(),
+          a.amount(k),
+          a.parts(),
+        )
+      }
+
+      points.equal_exactly_when_amounts_are(product, a)
+    }
+  }
 }

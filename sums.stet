@@ -218,3 +218,12 @@ pub proof fn regroup(
   same_terms(count, j => left(j) * b(j), j => sum_below(count, i => a(i) * matrix(i, j)) * b(j))
   same_terms(count, i => a(i) * right(i), i => a(i) * sum_below(count, j => matrix(i, j) * b(j)))
 }
+
+// If a / b = c / d = e / f, then a / b = e / f.
+pub proof fn ratios_chain(a: Int, b: Int, c: Int, d: Int, e: Int, f: Int) {
+  require a * d == c * b, c * f == e * d, d != 0
+
+  claim a * f == e * b
+
+  prove d * (a * f) == d * (e * b)
+}

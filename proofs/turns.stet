@@ -1,8 +1,8 @@
 // Why one rotation after another is a rotation by their sum.
 
-part of proved
+part of cyclotomic
 
-proof fn whole_turn_changes_nothing(plane: Plane, point: Point, steps: Int) {
+internal proof fn whole_turn_changes_nothing(plane: Plane, point: Point, steps: Int) {
   require point.order == plane.order()
 
   claim if steps.floor_mod(plane.order()) == 0 {
@@ -19,7 +19,7 @@ proof fn whole_turn_changes_nothing(plane: Plane, point: Point, steps: Int) {
   }
 }
 
-proof fn unit_follows_on(plane: Plane, direction: Int, unit: Point) {
+internal proof fn unit_follows_on(plane: Plane, direction: Int, unit: Point) {
   require unit.order == plane.order()
   require every k in 0..plane.degree() { unit.amount(k) == plane.step(direction, k) }
   require every k in 0..plane.degree() { plane.turned(unit, 1, k) == plane.step(direction + 1, k) }
@@ -126,7 +126,7 @@ proof fn turned_twice(plane: Plane, start: Point, first: Int, second: Int, k: In
   )
 }
 
-proof fn turns_add_up(
+internal proof fn turns_add_up(
   plane: Plane,
   start: Point,
   first: Int,
