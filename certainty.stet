@@ -88,9 +88,9 @@ spec fn true_dot(a: Point, b: Point, truth: Truth) -> Int {
 // Some table leaves no doubt that the dot product has this sign, whether that's worked out from the
 // vectors' coordinates or as the x of one exact point.
 spec fn Plane.leads(self, a: Point, b: Point, sign: Int) -> Bool {
-  any bits: Size {
-    @dot_has_sign(a, b, bits, sign) or @coordinate_has_sign(@leveled(a, b), :x, bits, sign)
-  }
+  @dot_has_sign(a, b, rough.bits, sign)
+    or @dot_has_sign(a, b, @table.bits, sign)
+    or any bits: Size { @coordinate_has_sign(@leveled(a, b), :x, bits, sign) }
 }
 
 spec fn Plane.dot_has_sign(self, a: Point, b: Point, bits: Size, sign: Int) -> Bool {

@@ -40,6 +40,12 @@ pub type SegmentMeeting = nothing | point(Point) | stretch(Point, Point)
 pub fn Plane.meet_segments(self, a: Point, b: Point, c: Point, d: Point) -> SegmentMeeting {
   require a.order == @order(), b.order == @order(), c.order == @order(), d.order == @order()
 
+  claim if result is :stretch(start, end) {
+    [a, b, c, d].has(start)
+      and [a, b, c, d].has(end)
+      and @compare_along(a, b, start, end) == :before
+  }
+
   (side_c, side_d) = (@side(a, b, c), @side(a, b, d))
   if side_c == side_d and side_c != :collinear { return :nothing }
   (side_a, side_b) = (@side(c, d, a), @side(c, d, b))

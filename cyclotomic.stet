@@ -29,8 +29,8 @@ import ./point { equal_exactly_when_amounts_are }
 import ./relation { Relation }
 import ./rough { WordTable }
 import ./sums {
-  convolution, error_is_bounded, in_proportion, is_within, linear, only_term, product_error,
-  ratios_chain, regroup, same_terms, size_of, sum_below, zeros_add_nothing,
+  convolution, error_is_bounded, in_proportion, is_within, linear, only_term, ratios_chain, regroup,
+  same_terms, size_of, sum_below, zeros_add_nothing,
 }
 
 pub type Order = relation.Order

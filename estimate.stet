@@ -3,7 +3,7 @@
 import big { Integer }
 import ./coefficient { Coefficient, value_at }
 import ./cosines { entry_at }
-import ./sums { error_is_bounded, size_of, spread, sum_below }
+import ./sums { error_is_bounded, is_within, product_error, size_of, spread, sum_below }
 
 // The true value is within `error` of `value`.
 pub data Estimate { value: Integer, error: Integer }
@@ -38,11 +38,45 @@ pub fn Estimate.add(self, other: Estimate) -> Estimate {
 
 pub fn Estimate.mul(self, other: Estimate) -> Estimate {
   claim result.value.value() == @value.value() * other.value.value()
-  claim result.error.value()
-    == spread(@value.value(), @error.value(), other.value.value(), other.error.value())
+  claim result.error.value() == @spread_with(other)
 
   error = @error.mul(other.value.abs().add(other.error)).add(other.error.mul(@value.abs()))
   Estimate { value: @value.mul(other.value), error }
+}
+
+// How far a product can be from that of the two values.
+pub spec fn Estimate.spread_with(self, other: Estimate) -> Int {
+  spread(@value.value(), @error.value(), other.value.value(), other.error.value())
+}
+
+// If two estimates cover `x` and `y` over a denominator, their product covers that of the
+// fractions.
+internal proof fn Estimate.product_is_covered(
+  self,
+  other: Estimate,
+  x: Int,
+  y: Int,
+  denominator: Int,
+) {
+  require denominator > 0, is_within(x, denominator, @value.value(), @error.value())
+  require is_within(y, denominator, other.value.value(), other.error.value())
+
+  claim is_within(
+    x * y,
+    denominator * denominator,
+    @value.value() * other.value.value(),
+    @spread_with(other),
+  )
+
+  product_error(
+    x,
+    y,
+    denominator,
+    @value.value(),
+    @error.value(),
+    other.value.value(),
+    other.error.value(),
+  )
 }
 
 spec fn dot(amounts: [Coefficient], entries: [Int]) -> Int {

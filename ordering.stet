@@ -11,7 +11,15 @@ pub fn Plane.compare_along(self, from: Point, to: Point, p: Point, q: Point) -> 
 
   claim @is_precedence(from.heading_to(to), p.heading_to(q), result)
 
-  (along, apart) = (from.heading_to(to), p.heading_to(q))
+  @precedence(from.heading_to(to), p.heading_to(q))
+}
+
+// The same, given the direction and a vector that leads from the first point toward the second.
+inline fn Plane.precedence(self, along: Point, apart: Point) -> Precedence {
+  proved require is_whole_in(self, along), is_whole_in(self, apart)
+
+  claim @is_precedence(along, apart, result)
+
   if @locate(along) is some(a) and @locate(apart) is some(b) {
     // A vector points forward if a quarter turn leaves it pointing left.
     if rough.is_left_turn(a, b.quarter_turned()) is some(is_forward) {
@@ -32,44 +40,72 @@ pub fn Plane.compare_along(self, from: Point, to: Point, p: Point, q: Point) -> 
 pub fn Plane.sorted_along(self, from: Point, to: Point, points: [Point]) -> List<Point> {
   require from.order == @order(), to.order == @order(), points.all(point => point.order == @order())
 
-  along = from.heading_to(to)
-  (x, y) = (estimate_along(:x, along, @table), estimate_along(:y, along, @table))
-  brackets = points.map(point => @bracket(x, y, point))
+  ruler = @ruler(from.heading_to(to))
+  brackets = points.map(point => @bracket(ruler, point))
   var ranking = List.filled_by(points.size, at => at)
-  ranking.sort_with(
-    (i, j) => @compare_bracketed(from, to, points[i], points[j], brackets[i], brackets[j])
-      == :before
-  )
+  ranking.sort_with((i, j) => {
+    @compare_bracketed(ruler.along, points[i], points[j], brackets[i], brackets[j]) == :before
+  })
+
   ranking.map(at => points[at])
+}
+
+// A direction, with its coordinates.
+data Ruler { along: Point, x: Estimate, y: Estimate }
+
+fn Plane.ruler(self, take along: Point) -> Ruler {
+  claim identical(result.along, old along), is_true_ruler(result, @table)
+
+  (x, y) = (estimate_along(:x, along, @table), estimate_along(:y, along, @table))
+  Ruler { along, x, y }
 }
 
 // Bounds on a point's dot product with a direction, in fixed point. It's at least `low`, and less
 // than `high + 1`.
 data Bracket { low: Integer, high: Integer }
 
-fn Plane.bracket(self, along_x: Estimate, along_y: Estimate, point: Point) -> Bracket {
+fn Plane.bracket(self, ruler: Ruler, point: Point) -> Bracket {
+  proved require is_true_ruler(ruler, @table)
+
+  claim surrounds(result, @table, ruler.along, point)
+
   (x, y) = (estimate_along(:x, point, @table), estimate_along(:y, point, @table))
-  (dot, denominator) = (along_x.mul(x).add(along_y.mul(y)), point.denominator())
-  Bracket {
+  (dot, denominator) = (ruler.x.mul(x).add(ruler.y.mul(y)), point.denominator())
+  bracket = Bracket {
     low: floor_div(dot.value.sub(dot.error), denominator),
     high: floor_div(dot.value.add(dot.error), denominator),
   }
+
+  proof bracket_holds(bracket, @table, ruler, point, x, y)
+  bracket
 }
 
 fn floor_div(number: Integer, denominator: Integer) -> Integer {
+  proved require denominator.value() > 0
+
+  claim is_floor(result.value(), number.value(), denominator.value())
+
   (number.div_rem_floor(denominator) else panic("a denominator isn't 0")).quotient
 }
 
 fn Plane.compare_bracketed(
   self,
-  from: Point,
-  to: Point,
+  along: Point,
   p: Point,
   q: Point,
   around_p: Bracket,
   around_q: Bracket,
 ) -> Precedence {
+  require along.order == @order(), along.is_whole(), p.order == @order(), q.order == @order()
+
+  spec is_sound = surrounds(around_p, @table, along, p) and surrounds(around_q, @table, along, q)
+  claim if is_sound and p.heading_to(q) returns apart { @is_precedence(along, apart, result) } by {
+    if p.heading_to(q) returns apart {
+      brackets_decide(self, along, p, q, apart, around_p, around_q)
+    }
+  }
+
   if around_p.high.compare(around_q.low) < 0 { return :before }
   if around_q.high.compare(around_p.low) < 0 { return :after }
-  @compare_along(from, to, p, q)
+  @precedence(along, p.heading_to(q))
 }
