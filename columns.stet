@@ -28,16 +28,16 @@ spec fn total_below(columns: Columns, count: Int) -> Int {
 // Returns true if `product` takes these polynomials, and is the faster way to multiply them.
 pub inline fn suits(a: [Coefficient], b: [Coefficient]) -> Bool {
   // The first terms stand for the rest, so that small products pay next to nothing for this test.
-  if starts_small(a) and starts_small(b) { return false }
+  if a[0].to_int() is some(x) and b[0].to_int() is some(y) and x.checked_mul(y) is not none {
+    return false
+  }
+
   has_many_short_terms(a) and has_many_short_terms(b)
 }
 
-inline fn starts_small(amounts: [Coefficient]) -> Bool {
-  amounts.first_items(2).all(amount => amount.to_int() is some(word) and i32.of(word) is not none)
-}
-
+// The columns visit every pair of terms, so they're slow if most of those are 0.
 fn has_many_short_terms(amounts: [Coefficient]) -> Bool {
-  amounts.count(amount => not amount.is_zero()) >= min_terms
+  amounts.count(amount => not amount.is_zero()) >= max(min_terms, amounts.size / 4)
     and amounts.all(amount => amount.with_limbs(limbs => limbs.size <= max_limbs))
 }
 

@@ -38,3 +38,10 @@ test "columns suit many terms of a few words, and no longer one" {
   expect not suits(small, small) and not suits(long[1..], long)
   expect not suits(long + stored([limit]), long) and not suits(long, long + stored([limit.neg()]))
 }
+
+test "they don't suit products that fit in words, or terms that are mostly 0" {
+  (medium, small) =
+    (List.filled_by(8, _ => Coefficient(1 << 40)), List.filled_by(8, _ => Coefficient(9)))
+  expect suits(medium, medium) and not suits(medium, small)
+  expect not suits(medium + coefficient.zeros(100), medium)
+}
