@@ -50,6 +50,18 @@ fn lift_far(coarse_order: Int, parts: Int) {
   }
 }
 
+// Crosses two lines that are a hair from parallel, at a fraction.
+fn far_crossing(order: Int, squarings: Int) {
+  plane = Plane(order)
+  (a, b, c) = (plane.point([3, -1, 2]), plane.point([1, 2]), plane.unit(3))
+  d = c.add(b.sub(a)).add(tiny(plane, squarings).scale(3))
+  :crossing(point) = plane.meet_lines(a, b, c, d) else panic("broken: the lines cross")
+  check(plane.side(a, b, point) == :collinear, "a crossing is on the first line")
+  check(plane.side(c, d, point) == :collinear, "a crossing is on the second line")
+  check(plane.meet_segments(a, b, c, d) == :nothing, "the segments miss")
+  check(plane.div(a, d) is some(quotient) and plane.mul(quotient, d) == a, "a quotient")
+}
+
 fn main() {
   timed("7 million steps by sevenths", () => long_path(7, 1_000_000))
   timed("12 million steps by twelfths", () => long_path(12, 1_000_000))
@@ -59,4 +71,7 @@ fn main() {
   timed("order 10,007", () => near_a_line(10_007, 3))
   timed("order 30,030", () => near_a_line(30_030, 1))
   timed("lifting into order 1,000,000", () => lift_far(100_000, 10))
+  timed("a crossing with coefficients of 30,000 bits", () => far_crossing(7, 14))
+  timed("a crossing in order 360", () => far_crossing(360, 3))
+  timed("a crossing in order 2,310", () => far_crossing(2310, 0))
 }

@@ -133,6 +133,26 @@ test "so do those of a grid of fractions that's squashed to a hair, either way" 
   expect agrees_on_every_pair(plane, Frame { corner, across, up })
 }
 
+// Each pentagram's crossings are the tips of the next, which is smaller by the golden ratio
+// squared.
+test "crossings of crossings are the points that division gives" {
+  plane = Plane(5)
+  golden = plane.point([0, 0, -1, -1])
+  (ratio, center) = (plane.mul(golden, golden).scale(-1), try fraction(plane, [1, 2], 3))
+  var arm = try fraction(plane, [3, 0, 1], 7)
+  var tips = List.filled_by(5, k => center.add(plane.rotate(arm, k)))
+  for _ in 0..300 {
+    tips = List.filled_by(5, k => {
+      [a, b, c, d] = [1, 3, 2, 4].map(offset => tips[(k + offset) % 5]) else panic("four tips")
+      :point(crossing) = plane.meet_segments(a, b, c, d) else panic("they cross")
+      crossing
+    })
+
+    arm = try plane.div(arm, ratio)
+    expect tips == List.filled_by(5, k => center.add(plane.rotate(arm, k)))
+  }
+}
+
 test "another plane's points make no segment" {
   sim.allow_panics(1)
   (plane, stranger) = (Plane(12), Plane(5).unit(1))
