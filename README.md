@@ -1,5 +1,5 @@
 # cyclotomic
-Exact points for tilings and ornaments that turn by sevenths, twelfths or any other equal fraction of a circle. A point is stored as whole-number amounts of each unit direction, reduced by the cyclotomic polynomial. So two paths that meet end on `==` points, which can be keys of a Map or a Set, and no tolerance is needed. Coefficients grow past a machine word when they have to.
+Exact points for tilings and ornaments that turn by sevenths, twelfths or any other equal fraction of a circle. A point is stored as whole-number amounts of each unit direction, reduced by the cyclotomic polynomial, over one denominator in lowest terms. So points at the same place are `==`, whether they were reached by steps, by division or as a crossing. They can be keys of a Map or a Set, and no tolerance is needed. The numbers grow past a machine word when they have to.
 
 Add it to a project with `stet add PATH/TO/THIS/FOLDER local/cyclotomic`.
 
@@ -35,6 +35,37 @@ That's examples/heptagon.stet. For a larger start, demo/ draws a twelvefold tili
 
     stet build demo/main.stet -o tmp/demo && tmp/demo > tmp/tiling.svg
 
+## Crossings
+This is examples/star.stet. It finds where the other straps of a star cross its first one, and lists those places in order.
+
+```stet
+import local/cyclotomic { Plane, Point }
+
+fn main() {
+  plane = Plane(8)
+
+  // Each strap of this star runs from an inner corner to a tip, three eighths of a turn along.
+  straps = List.filled_by(8, k => (plane.unit(k), plane.unit(k + 3).scale(2)))
+  (from, to) = straps[0]
+  var crossings = List<Point>()
+  for (a, b) in straps[1..] {
+    if plane.meet_segments(from, to, a, b) is :point(crossing) { crossings.push(crossing) }
+  }
+
+  for k, crossing in plane.sorted_along(from, to, crossings) {
+    Console.print("{if k % 2 == 0 { "over" } else { "under" }} at {crossing}")
+  }
+}
+```
+```text
+over at [16, 2, -4, 8] / 17 in 8 directions
+under at [6, -12, 24, -14] / 17 in 8 directions
+over at [14, 6, -12, 24] / 17 in 8 directions
+under at [4, -8, 16, 2] / 17 in 8 directions
+```
+
+A place where several straps meet is found once for each pair, so use a Set to have it once. To remember which straps those were, use it as the key of a Map.
+
 ## Calls
 Direction 0 is east, directions count counterclockwise, and y points up. Any Int is a direction or a number of steps.
 
@@ -43,20 +74,26 @@ Direction 0 is east, directions count counterclockwise, and y points up. Any Int
 | `Plane(order)` | The plane with `order` directions, from 1 to 2^32 - 1 as memory and time allow (see Speed). Make it once. |
 | `plane.origin()`, `plane.unit(k)` | The origin, and one step from it in direction k |
 | `plane.point(amounts)`, `plane.big_point(amounts)` | The end of `amounts[k]` steps in each direction k |
+| `plane.fraction(amounts, denominator)` | The same over a denominator, both as big integers, or none if that's 0 |
 | `a.add(b)`, `a.sub(b)`, `a.scale(n)`, `a.is_origin()` | Arithmetic on vectors |
 | `plane.mul(a, b)` | The product as complex numbers, as for enlarging by the golden ratio |
+| `plane.div(a, b)` | The quotient, or none if `b` is the origin. A midpoint is `plane.div(a.add(b), plane.point([2]))`. |
 | `plane.rotate(a, steps)` | `a` turned around the origin |
 | `plane.reflect(a, half_steps)` | `a` reflected in a line through the origin. 0 is the x axis, and `2 * k` runs along direction k. |
 | `plane.rotate_about(center, a, steps)`, `plane.reflect_about(center, a, half_steps)` | The same around another point |
 | `plane.side(from, to, a)` | `:left`, `:right` or `:collinear`. If `from == to`, it's `:collinear`. |
+| `plane.meet_lines(a, b, c, d)` | How the endless lines ab and cd meet: `:crossing(point)`, `:parallel`, `:same_line`, or `:no_line` if `a == b` or `c == d` |
+| `plane.meet_segments(a, b, c, d)` | What the segments ab and cd share, ends included: `:nothing`, `:point(point)` or `:stretch(start, end)`, which runs the way that ab does. A segment may be a single point. |
+| `plane.compare_along(from, to, p, q)` | Whether `p` is `:before`, `:after` or `:level` with `q` in that direction. Each counts where its perpendicular meets the line. If `from == to`, it's `:level`. |
+| `plane.sorted_along(from, to, points)` | The points in that order. Level ones keep the order that they had. |
 | `plane.position(a)` | `x` and `y` as floats that are right to the last place, or none if one is too large for a float |
-| `a.coefficients()` | The stored form, which is `plane.degree()` big integers |
+| `a.coefficients()`, `a.denominator()` | The stored form, which is `plane.degree()` big integers over a positive one. A *whole* point's denominator is 1. |
 | `plane.lift(a)` | A point of a coarser plane as one of this plane, or none if its order doesn't divide this one's |
 
 Points of different orders are never `==`, and combining them panics. To mix sevenths and twelfths, lift both into `Plane(84)`.
 
 ## Speed
-These are times for one call on small coefficients, from bench/main.stet on one x86-64 core.
+These are times for one call on whole points with small coefficients, from bench/main.stet on one x86-64 core.
 
 | Order | add | rotate | mul | side | side, if collinear | position |
 |-|-|-|-|-|-|-|
@@ -65,32 +102,60 @@ These are times for one call on small coefficients, from bench/main.stet on one 
 | 11 | 23 ns | 50 ns | 190 ns | 76 ns | 340 ns | 1.1 µs |
 | 360 | 140 ns | 910 ns | 12 µs | 660 ns | 15 µs | 11 µs |
 
-A point with at most eight coefficients, none beyond 2^27, needs no heap. `side` tries cosines of 30 bits first, then tests exactly for a straight line, and then goes on from 256 bits until it's certain. Cosines finer than that are computed again for each call that needs them, in all the plane's stored directions. With one coefficient of 30,000 bits, that takes 7 ms at order 7, and 5 s at 10,007.
+A whole point with at most eight coefficients, none beyond 2^27, needs no heap. `side` tries cosines of 30 bits first, then tests exactly for a straight line, and then goes on from 256 bits until it's certain. Cosines finer than that are computed again for each call that needs them, in all the plane's stored directions. With one coefficient of 30,000 bits, that takes 7 ms at order 7, and 5 s at 10,007.
 
-Time can grow with the square of the order, even for a point that's a single step. One call of `unit`, `rotate`, `reflect`, `side` or `position` can take a tenth of a second at order 30,030, and most of a minute at 255,255.
+These are from bench/crossings.stet, on points that are five random steps from the origin, and on the crossings of segments between them.
+
+| Order | div | meet_lines | meet_segments, if they cross | if they miss | compare_along, of whole points | of crossings | sorted_along, for each crossing | add, of crossings |
+|-|-|-|-|-|-|-|-|-|
+| 7 | 640 ns | 790 ns | 840 ns | 72 ns | 37 ns | 73 ns | 1.1 µs | 120 ns |
+| 12 | 380 ns | 580 ns | 660 ns | 67 ns | 37 ns | 66 ns | 930 ns | 120 ns |
+| 30 | 840 ns | 1 µs | 1.1 µs | 62 ns | 36 ns | 220 ns | 1.4 µs | 180 ns |
+| 11 | 1.8 µs | 3.2 µs | 3.5 µs | 190 ns | 96 ns | 130 ns | 1.6 µs | 160 ns |
+| 29 | 10 µs | 14 µs | 15 µs | 400 ns | 210 ns | 8.8 µs | 3.3 µs | 1.5 µs |
+| 360 | 120 µs | 300 µs | 300 µs | 1.2 µs | 610 ns | 150 µs | 15 µs | 16 µs |
+
+Comparing two points with long denominators is slow, so sort by `sorted_along`, which measures each point once. test/patterns.stet finds 100,000 crossings by trying every pair of straps, and sorts them along each strap. Order 29 is the slowest up to 30.
+
+| The straps | Order 7, 12 or 30 | 23 | 29 |
+|-|-|-|-|
+| Sides of overlapping stars | up to 0.5 s | 1.3 s | 2.2 s |
+| Between the ends of random paths of 5 steps | up to 0.5 s | 1.7 s | 2.4 s |
+| The same with 100 steps | up to 0.5 s | 4.3 s | 4.6 s, and 400 MB |
+
+Denominators grow with the ends' coefficients. If all 28 of those in order 29 are random up to 100, a crossing's has some 240 bits, and the job takes 9 s.
+
+Time can grow with the square of the order, even for a point that's a single step. One call of `unit`, `rotate`, `reflect`, `side` or `position` can take a tenth of a second at order 30,030, and most of a minute at 255,255. Division and crossings slow down sooner, since their numbers also get longer with the degree: one crossing can take half a second at order 2,310.
 
 ## What's proved, and what isn't
 The proofs are about calls that return, and go by the claims of `big`. They stop at two things, which are only tested: that a plane's polynomial is the cyclotomic one, and that its tables of cosines are right.
 
 **Proved of points,** in every order, at any size, and with or without the heap:
-- Two points are `==` exactly when they have the same order and the same coefficients. A point is packed whenever it can be, and a coefficient is kept in one word whenever it fits.
-- `add`, `sub` and `scale` are exact in each coefficient. `coefficients` returns those, `origin` has only zeros, and `is_origin` says whether they're all zero.
+- Two points are `==` exactly when they have the same order, and each coefficient over the denominator is the same fraction. A point is always in lowest terms, a whole one is packed whenever it can be, and a coefficient is kept in one word whenever it fits.
+- `add`, `sub` and `scale` are exact in each of those fractions. `coefficients` and `denominator` return them, `origin` has only zeros, and `is_origin` says whether they're all zero.
 - `unit(k)` is the remainder that z^k leaves on division by the plane's polynomial. Whole turns are taken off k first, and in an even order, a half turn counts as a minus sign.
-- `point`, `big_point`, `rotate`, `reflect`, `mul` and `lift` each give the exact sum of such units, with every step moved to its proper direction. `rotate_about` and `reflect_about` do the same around their center. `lift` gives none exactly when the order doesn't divide, and moves no point that's lifted into its own plane.
+- `point`, `big_point`, `fraction`, `rotate`, `reflect`, `mul` and `lift` each give the exact sum of such units, with every step moved to its proper direction, over the proper denominator. `rotate_about` and `reflect_about` do the same around their center. `lift` gives none exactly when the order doesn't divide, and moves no point that's lifted into its own plane.
+- Adding, subtracting, scaling, multiplying, moving or lifting whole points gives a whole point.
+- `fraction` gives none exactly when the denominator is 0, and `div` exactly when the divisor is the origin. `meet_lines` says `:no_line` exactly when a pair is one point twice.
+- A stretch's ends are two of the segments' four, and `compare_along` puts its start before its end along the first segment.
 
-**Proved in orders 1 to 60:** any series of rotations is one rotation by their sum, and a full turn restores the point (proved.stet). The proof holds for any plane in which turning each unit by one step gives the next. The compiler tries that up to order 60, and a test goes on to 420.
+**Proved in orders 1 to 60:** any series of rotations is one rotation by their sum, a full turn restores the point, and a quotient times its divisor is `==` to what was divided (proved.stet). The proofs hold for any plane in which turning each unit by one step gives the next. The compiler tries that up to order 60, and a test goes on to 420.
 
 **Proved if each cosine and sine is within one unit of its table's last place:**
 - `side` says `:left` or `:right` only if the cross product has that sign, whatever the errors are. That covers the 30-bit first try with its error bounds, and each finer one.
 - `side` says `:collinear` only if the cross product is exactly zero, which it finds with no cosines.
-- Each coordinate of a `position` is 0.0 if it's exactly zero, and is otherwise made from a number whose relative error is under 2^-55. Rounding that number to a float, or to none, is only tested.
+- `compare_along` says `:before` or `:after` only if the dot product has that sign, and `:level` only if it's exactly zero.
+- The bounds that `sorted_along` puts around a point hold it, and comparing two points by such bounds gives as certain an answer. Sorting a list by them is only tested.
+- Each coordinate of a `position` is 0.0 if it's exactly zero, and is otherwise made from a numerator whose relative error is under 2^-55. Dividing that by the denominator, and rounding to a float or to none, is only tested.
 
-certainty.stet has the terms of those three. The prover has no real numbers, so they're proved for all the fractions that a table allows. They also take two facts from geometry. The cross product of a and b is the y of b times a's mirror image. And a point's y is zero when it's its own mirror image, as its x is when it's that image's opposite.
+certainty.stet has the terms of those. The prover has no real numbers, so they're proved for all the fractions that a table allows. They also take three facts from geometry. The cross product of a and b is the y of b times a's mirror image, and their dot product is its x. Multiplying a vector by denominators, which are positive, changes neither sign. And a point's y is zero when it's its own mirror image, as its x is when it's that image's opposite.
 
-**Checked on every call:** points that are combined have the same order. A table of cosines carries a bound on its own error, and panics if that's too large. The arithmetic of the bound is only tested, apart from its distances, and it trusts the float `cos` and `sin` to 40 bits.
+**Checked on every call:** points that are combined have the same order. Division multiplies its divisor up to a whole number other than 0, and panics if it doesn't get one. A table of cosines carries a bound on its own error, and panics if that's too large. The arithmetic of the bound is only tested, apart from its distances, and it trusts the float `cos` and `sin` to 40 bits.
 
 **Only tested:**
 - That the polynomial is the cyclotomic one, which is what makes equal coefficients mean the same place. It's checked against its definition in every order up to 420, and at a few values in six orders up to 30,030. Paths and motions are also compared with a plain model that uses no polynomial.
 - The cosines, against Taylor series and values from mpmath.
-- That `side` and `position` end, and that no call panics on good arguments. A collinear point can't be given a side, but that it gets an answer rests on this. They're tried on near misses, `side` with coefficients of up to 30,000 bits.
+- That `meet_lines` and `meet_segments` miss and invent no meeting, and that a crossing is on both. Lines are compared with Cramer's rule in the plain model, and tried a hair from parallel. Segments are compared with a walk along the first one, for every pair on a small grid, also when it's squashed to a hair, and with the known counts for regular polygons.
+- That division gets its whole number, and that quotients are right beyond order 60. Both are tried in every order up to 130, and in 360 and 2,310.
+- That `side`, `compare_along` and `position` end, and that no call panics on good arguments. A collinear point can't be given a side, but that it gets an answer rests on this. They're tried on near misses, `side` with coefficients of up to 30,000 bits.
 - That `position` is right to the last place, against Taylor series, with coefficients that cancel to hundreds of bits, and down to the smallest float.
