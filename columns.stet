@@ -57,7 +57,6 @@ fn product_term(a: [Coefficient], b: [Coefficient], power: Size) -> Coefficient 
 
   var columns: Columns = [0; 2 * max_limbs]
   (first, end) = (max(0, power + 1 - b.size), min(a.size, power + 1))
-  proof zeros_add_nothing(0, first, i => value_at(a, i) * value_at(b, power - i))
   for at in first..end {
     invariant total_of(columns) == sum_below(at, i => value_at(a, i) * value_at(b, power - i))
 
@@ -128,10 +127,8 @@ inline fn carry_through(columns: Columns, sign: Int) -> ([u64; 2 * max_limbs + 1
   claim result.0[2 * max_limbs] == 0
 
   var limbs = [u64(0); 2 * max_limbs + 1], carry = i128(0)
-  proof big.value_of_zeros(limbs)
   for at, column in columns {
     invariant limbs_value(limbs) + place_value(2 * at) * carry == sign * total_below(columns, at)
-    invariant every k in at..limbs.size { limbs[k] == 0 }
 
     total = carry + column * sign
     proof big.value_after_store(limbs, at, u64.wrap(total))

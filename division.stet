@@ -55,11 +55,7 @@ fn Plane.rationalized(self, take dividend: Point, take divisor: Point) -> (Point
     // The base to the power of the degree is 1, which moves no point.
     var exponent = @degree()
     for prime in reverse primes {
-      invariant is_same_ratio(self, a, b, top, bottom)
-
       while exponent % prime == 0 {
-        invariant is_same_ratio(self, a, b, top, bottom)
-
         exponent /= prime
         others = @rest_of_cycle(bottom, @power(base, exponent), prime) else continue
         spec before = (top, bottom)
@@ -88,8 +84,6 @@ fn Plane.rest_of_cycle(self, point: Point, multiplier: Int, length: Int) -> Poin
   // Conjugating the product of the first few gives that of the next few, so their count can double.
   var product = copy first, count = 1
   for bit in reverse 0..(length - 1).bit_width() - 1 {
-    invariant is_whole_in(self, product)
-
     product = @mul(product, @conjugate(product, @power(multiplier, count)))
     count = (length - 1) >> bit
     if count % 2 == 1 { product = @mul(first, @conjugate(product, multiplier)) }

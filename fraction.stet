@@ -78,14 +78,11 @@ fn common_factor(amounts: [Coefficient], start: Coefficient) -> Coefficient {
 
   var common = copy start
   for done, amount in amounts {
-    invariant common.value() >= 0
     invariant is_greatest(common.value(), amounts[..done], start.value())
 
-    proof factors_of_one_divide(amount.value())
     if not common.is_one() { common = gcd(amount, common) }
   }
 
-  proof greatest_divides_all(common.value(), amounts, start.value())
   common
 }
 
@@ -105,9 +102,7 @@ inline fn exact_quotient(number: Coefficient, factor: Coefficient) -> Coefficien
 
   claim result.value() * factor.value() == number.value()
 
-  (quotient, _rest) = number.div_rem(factor)
-  proof nothing_is_left_over(number.value(), factor.value(), quotient.value(), _rest.value())
-  quotient
+  number.div_rem(factor).0
 }
 
 // What divides both `a` and `b` is just what divides both `c` and `d`.
@@ -126,7 +121,6 @@ fn gcd(a: Coefficient, b: Coefficient) -> Coefficient {
 
   var divisor = copy a, rest = copy b
   while not rest.is_zero() {
-    invariant rest.value() >= 0
     invariant have_same_factors(divisor.value(), rest.value(), a.value(), b.value())
     decreases rest.value()
 
@@ -135,6 +129,5 @@ fn gcd(a: Coefficient, b: Coefficient) -> Coefficient {
     divisor = replace(edit rest, next)
   }
 
-  proof sign_keeps_factors(divisor.value())
   if divisor.is_negative() { divisor.neg() } else { divisor }
 }

@@ -330,7 +330,6 @@ pub proof fn equal_exactly_when_amounts_are(a: Point, b: Point) {
   if not every k in 0..a.count() { a.amount(k) * b.parts() == b.amount(k) * a.parts() } { return }
   denominator_is_least(a, b)
   denominator_is_least(b, a)
-  prove every k in 0..a.count() { a.amount(k) == b.amount(k) }
 
   coefficient.one_form_for_each_value(a.stored_denominator(), b.stored_denominator())
   (x, y) = (a.heap_amounts(), b.heap_amounts())
@@ -355,6 +354,4 @@ internal proof fn Point.has_equal_ratio(self, k: Int, a: Int, b: Int, c: Int, d:
   require @has_ratio(k, a, b), a * d == c * b, b >= 1, d != 1 or b == 1
 
   claim @has_ratio(k, c, d)
-
-  prove b * (@amount(k) * d) == b * (c * @parts())
 }

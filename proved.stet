@@ -17,6 +17,7 @@ pub fn rotate_by_each(plane: Plane, start: Point, turns: [Int]) -> Point {
   var point = copy start
   proof whole_turn_changes_nothing(plane, start, 0)
   for done, steps in turns {
+    // The turns so far come to one turn by their sum.
     invariant if steps_follow_on(plane) { is_turned(plane, start, turns[..done].sum(), point) }
 
     spec middle = point

@@ -224,6 +224,4 @@ pub proof fn ratios_chain(a: Int, b: Int, c: Int, d: Int, e: Int, f: Int) {
   require a * d == c * b, c * f == e * d, d != 0
 
   claim a * f == e * b
-
-  prove d * (a * f) == d * (e * b)
 }

@@ -23,7 +23,5 @@ proof fn product_fills_two_columns(i: Size, x: u64, j: Size, b: [u64]) {
       + place_value(2 * (i + j + 1)) * x.mul_high(b[j])
 
   big.prefix_value_step(b, j)
-  big.word_product_splits(x, b[j])
   big.place_value_of_sum(2 * i, 2 * j)
-  big.limb_and_carry_value(i + j, x *% b[j], x.mul_high(b[j]), x * b[j])
 }

@@ -152,12 +152,4 @@ proof fn same_offset(end: Point, center: Point, moved: Point, k: Int, top: Int, 
   require is_offset(end, center, k, moved.amount(k), moved.parts())
 
   claim is_offset(end, center, k, top, bottom)
-
-  end.has_equal_ratio(
-    k,
-    center.amount(k) * moved.parts() + moved.amount(k) * center.parts(),
-    center.parts() * moved.parts(),
-    center.amount(k) * bottom + top * center.parts(),
-    center.parts() * bottom,
-  )
 }

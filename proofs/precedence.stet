@@ -86,7 +86,7 @@ proof fn bracket_holds(
       )
     }
   } by {
-    (along, scale) = (ruler.along, truth.denominator * truth.denominator)
+    along = ruler.along
     ruler.x.product_is_covered(
       x,
       true_coordinate(along, :x, truth),
@@ -99,16 +99,7 @@ proof fn bracket_holds(
       true_coordinate(point, :y, truth),
       truth.denominator,
     )
-    floors_allow(bracket, true_dot(along, point, truth), scale, point.parts(), value, error)
   }
-}
-
-proof fn floors_allow(bracket: Bracket, top: Int, scale: Int, parts: Int, value: Int, error: Int) {
-  require scale > 0, is_within(top, scale, value, error)
-  require is_floor(bracket.low.value(), value - error, parts)
-  require is_floor(bracket.high.value(), value + error, parts)
-
-  claim bracket.allows(top, scale, parts)
 }
 
 proof fn gap_orders(first: Bracket, second: Bracket, scale: Int, a: Int, b: Int, c: Int, d: Int) {
@@ -116,10 +107,7 @@ proof fn gap_orders(first: Bracket, second: Bracket, scale: Int, a: Int, b: Int,
 
   claim if first.high.value() < second.low.value() { a * d < c * b }
 
-  if first.high.value() < second.low.value() {
-    prove a < scale * second.low.value() * b
-    prove a * d < scale * second.low.value() * b * d
-  }
+  if first.high.value() < second.low.value() { prove a * d < scale * second.low.value() * b * d }
 }
 
 spec fn is_heading(heading: Point, p: Point, q: Point) -> Bool {
@@ -137,11 +125,6 @@ proof fn heading_is_linear(heading: Point, p: Point, q: Point, weight: fn(Int) -
       - sum_below(count, k => p.amount(k) * weight(k)) * q.parts()
 
   linear(count, k => heading.amount(k) * weight(k), q.parts(), k => p.amount(k) * weight(k))
-  same_terms(
-    count,
-    k => heading.amount(k) * weight(k) + q.parts() * (p.amount(k) * weight(k)),
-    k => (heading.amount(k) + q.parts() * p.amount(k)) * weight(k),
-  )
   in_proportion(
     count,
     k => heading.amount(k) + q.parts() * p.amount(k),

@@ -24,16 +24,6 @@ proof fn products_commute(plane: Plane, a: Point, b: Point) {
 
   spec degree = plane.degree()
   claim every k in 0..degree { plane.product(a, b, k) == plane.product(b, a, k) } by {
-    prove every j in 0..degree {
-      plane.turned(a, j, k) == sum_below(degree, i => a.amount(i) * plane.step(i + j, k))
-    } by {
-      same_terms(
-        degree,
-        i => a.amount(i) * plane.step(j + i, k),
-        i => a.amount(i) * plane.step(i + j, k),
-      )
-    }
-
     regroup(
       degree,
       i => a.amount(i),
@@ -41,11 +31,6 @@ proof fn products_commute(plane: Plane, a: Point, b: Point) {
       j => b.amount(j),
       j => plane.turned(a, j, k),
       i => plane.turned(b, i, k),
-    )
-    same_terms(
-      degree,
-      j => plane.turned(a, j, k) * b.amount(j),
-      j => b.amount(j) * plane.turned(a, j, k),
     )
   }
 }

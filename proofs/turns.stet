@@ -96,11 +96,6 @@ proof fn any_step_turns(plane: Plane, direction: Int, steps: Int, k: Int) {
     plane.steps_repeat(steps, i, k)
   }
 
-  same_terms(
-    plane.degree(),
-    i => plane.step(direction, i) * plane.step(steps + i, k),
-    i => plane.step(direction, i) * plane.step(within + i, k),
-  )
   plane.steps_repeat(steps, direction, k)
 }
 
@@ -155,12 +150,5 @@ internal proof fn turns_add_up(
       j => plane.step(second + j, k),
     )
     prove middle.has_ratio(k, plane.turned(start, first, k), start.parts())
-    end.has_equal_ratio(
-      k,
-      plane.turned(middle, second, k),
-      middle.parts(),
-      plane.turned(start, first + second, k),
-      start.parts(),
-    )
   }
 }
