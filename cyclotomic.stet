@@ -312,7 +312,11 @@ fn Plane.redirect(self, point: Point, direction_of: fn(Size) -> Int) -> Point {
     result.amount(k) == sum_below(point.count(), i => point.amount(i) * @step(direction_of(i), k))
   }
 
-  point.with_amounts(amounts => @sum(amounts, direction_of))
+  point.with_amounts(amounts => {
+    // Without this step, the proof takes many times as long.
+    prove has_amounts(point, amounts)
+    @sum(amounts, direction_of)
+  })
 }
 
 fn Plane.sum(self, amounts: [Coefficient], direction_of: fn(Size) -> Int) -> Point {

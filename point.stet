@@ -129,6 +129,7 @@ internal inline fn Point.with_amounts<R: Owned>(self, use: fn([Coefficient]) -> 
   }
 }
 
+// This leaves `with_amounts` two places to inline its closure in, and not three.
 inline fn Point.heap_amounts(self) -> [Coefficient] {
   match @form {
     :packed(_) => []
