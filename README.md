@@ -100,7 +100,7 @@ These are times for one call on whole points with small coefficients, from bench
 | 7 | 7 ns | 9 ns | 13 ns | 25 ns | 52 ns | 670 ns |
 | 12 | 7 ns | 9 ns | 11 ns | 25 ns | 50 ns | 500 ns |
 | 11 | 23 ns | 50 ns | 190 ns | 76 ns | 340 ns | 1.1 µs |
-| 360 | 140 ns | 910 ns | 12 µs | 660 ns | 15 µs | 11 µs |
+| 360 | 160 ns | 910 ns | 12 µs | 660 ns | 15 µs | 11 µs |
 
 A whole point with at most eight coefficients, none beyond 2^27, needs no heap. `side` tries cosines of 30 bits first, then tests exactly for a straight line, and then goes on from 256 bits until it's certain. Cosines finer than that are computed again for each call that needs them, in all the plane's stored directions. With one coefficient of 30,000 bits, that takes 7 ms at order 7, and 5 s at 10,007.
 
