@@ -115,7 +115,7 @@ These are from bench/crossings.stet, on points that are five random steps from t
 | 29 | 10 µs | 14 µs | 15 µs | 400 ns | 210 ns | 8.8 µs | 3.3 µs | 1.5 µs |
 | 360 | 120 µs | 300 µs | 300 µs | 1.2 µs | 610 ns | 150 µs | 15 µs | 16 µs |
 
-Comparing two points with long denominators is slow, so sort by `sorted_along`, which measures each point once. test/patterns.stet finds 100,000 crossings by trying every pair of straps, and sorts them along each strap. Order 29 is the slowest up to 30.
+Comparing two points with long denominators is slow, so sort by `sorted_along`, which measures each point once. slow/patterns.stet finds 100,000 crossings by trying every pair of straps, and sorts them along each strap. Order 29 is the slowest up to 30.
 
 | The straps | Order 7, 12 or 30 | 23 | 29 |
 |-|-|-|-|
