@@ -16,12 +16,15 @@ None.
 10. No meeting is missed or invented, however close two lines or segments come.
 11. No two points are put in the wrong order or wrongly called level, however close they come.
 12. A plane never changes, and keeps no finer cosines than it was made with.
+13. Points that are in one cell of a grid get equal keys, and points in different cells don't, however close to an edge or far from the origin they are.
+14. Adding one width eastward to a point adds one to its column, and leaves its row alone.
 
 ## Other rules
 - The stored form is the amounts of directions 0 to `degree - 1`, over one positive denominator, in lowest terms. So it matches the remainder that a computer algebra system gives on division by the cyclotomic polynomial.
 - A point that's made from coefficients and a denominator is put in lowest terms. The denominator may be negative, and 0 gives none.
-- Mixing orders panics even where the answer wouldn't need the stranger, as when the divisor is the origin or a pair is one point twice.
+- Mixing orders panics even where the answer wouldn't need the stranger, as when the divisor is the origin, a pair is one point twice or a cell's width is refused.
 - A plane of odd order turns only by its own steps. For a half turn, scale by -1.
 - In orders 1 and 2 every point is on the x axis, so any two lines are the same line.
 - A coordinate that's exactly 0 has the position 0.0. One that's too small for any float rounds to 0.0 or -0.0, so ask `side` for a sign.
+- A point that's too far away to have a position still has a cell.
 - A point prints as its coefficients and its order, as in `[-1, 0, 1, 0] in 12 directions`. A denominator other than 1 comes between them, as in `[1, -1] / 2 in 4 directions`.
