@@ -14,6 +14,7 @@ part division
 part geometry
 part ordering
 part crossings
+part grid
 part certainty
 part proofs/motions
 part proofs/errors
