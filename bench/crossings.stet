@@ -1,4 +1,4 @@
-// Times division, crossings and order, on points that are a few steps from the origin.
+// Times division, crossings, order and cells, on points that are a few steps from the origin.
 
 import cyclotomic { Plane, Point }
 import random
@@ -38,6 +38,8 @@ fn main() {
       bench.time("compare whole points", samples, s => plane.compare_along(s.a, s.b, s.c, s.d))
       bench.time("compare crossings", samples, s => plane.compare_along(s.a, s.b, s.p, s.q))
       bench.time("sort 256 crossings", samples, s => plane.sorted_along(s.a, s.b, crossings))
+      bench.time("position of a crossing", samples, s => plane.position(s.p))
+      bench.time("cell of a crossing", samples, s => plane.cell(s.p, 1, 4))
     })
 
     Console.print("order {order}\n{report.text()}")

@@ -31,6 +31,7 @@ fn main() {
       bench.time("side", samples, s => plane.side(s.a, s.b, s.c))
       bench.time("collinear", samples, s => plane.side(s.a, s.b, s.on_line))
       bench.time("position", samples, s => plane.position(s.a))
+      bench.time("cell", samples, s => plane.cell(s.a, 1, 4))
     })
 
     Console.print("order {order}, coefficients up to {reach}\n{report.text()}")

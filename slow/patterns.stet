@@ -1,7 +1,7 @@
-// Finds 100,000 crossings in each of several patterns, and sorts them along each strap. Orders 23
-// and 29 are the slowest up to 30.
+// Finds 100,000 crossings in each of several patterns, and sorts them along each strap and into
+// cells. Orders 23 and 29 are the slowest up to 30.
 
-import cyclotomic { Plane, Point }
+import cyclotomic { Cell, Plane, Point }
 import random
 
 const wanted = 100_000
@@ -46,6 +46,18 @@ fn check(plane: Plane, strap: Strap) {
   }
 }
 
+// Each crossing is on two straps, so this asks for its cell twice.
+fn cells_in_use(plane: Plane, straps: [Strap]) -> Set<Cell> {
+  var cells = Set<Cell>()
+  for strap in straps {
+    for point in strap.crossings {
+      cells.add(plane.cell(point, 1, 4) else panic("1 / 4 is a width"))
+    }
+  }
+
+  cells
+}
+
 fn run(label: Str, plane: Plane, strap_at: fn(Int) -> Strap) {
   start = Clock.monotonic()
   var straps = weave(plane, strap_at)
@@ -54,8 +66,10 @@ fn run(label: Str, plane: Plane, strap_at: fn(Int) -> Strap) {
     strap.crossings = plane.sorted_along(strap.from, strap.to, strap.crossings)
   }
 
-  times = "found in {found - start}, sorted in {Clock.monotonic() - found}"
-  Console.print("order {plane.order()}, {label}: {times}")
+  sorted = Clock.monotonic()
+  grid = "{cells_in_use(plane, straps).size} cells in {Clock.monotonic() - sorted}"
+  times = "found in {found - start}, sorted in {sorted - found}"
+  Console.print("order {plane.order()}, {label}: {times}, {grid}")
   for strap in straps.first_items(checked_straps) { check(plane, strap) }
 }
 

@@ -32,6 +32,19 @@ fn near_a_line(order: Int, squarings: Int) {
   check(turned == hair, "a full turn")
 }
 
+fn near_a_corner(order: Int, squarings: Int) {
+  plane = Plane(order)
+  (corner, hair) = (plane.point([3]), plane.rotate(tiny(plane, squarings), 1))
+  for (point, column, row) in [
+    (corner, 4, 0),
+    (corner.add(hair), 4, 0),
+    (corner.sub(hair), 3, -1),
+  ] {
+    cell = plane.cell(point, 3, 4) else panic("broken: a point has a cell")
+    check(cell.column.to_int() == column and cell.row.to_int() == row, "a cell at a corner")
+  }
+}
+
 // Walks a path that's repeated with a turn, which has to close after a full one.
 fn long_path(order: Int, repeats: Int) {
   plane = Plane(order)
@@ -74,4 +87,7 @@ fn main() {
   timed("a crossing with coefficients of 30,000 bits", () => far_crossing(7, 14))
   timed("a crossing in order 360", () => far_crossing(360, 3))
   timed("a crossing in order 2,310", () => far_crossing(2310, 0))
+  timed("cells with coefficients of 30,000 bits", () => near_a_corner(7, 14))
+  timed("cells in order 360", () => near_a_corner(360, 7))
+  timed("cells in order 30,030", () => near_a_corner(30_030, 1))
 }
