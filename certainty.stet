@@ -1,5 +1,5 @@
-// The terms in which `side`, `compare_along` and `position` claim to be right. Nothing here is
-// compiled.
+// The terms in which `side`, `compare_along`, `position` and `cell` claim to be right. Nothing here
+// is compiled.
 
 part of cyclotomic
 
@@ -105,5 +105,54 @@ spec fn Plane.is_precedence(self, along: Point, apart: Point, answer: Precedence
     :before => @leads(along, apart, 1)
     :after => @leads(along, apart, -1)
     :level => @is_zero_along(@leveled(along, apart), :x)
+  }
+}
+
+// Coefficient k of the point on the x axis that's twice the coordinate. For a y other than 0, that
+// takes a plane with a quarter turn.
+spec fn Plane.doubled(self, point: Point, axis: Axis, k: Int) -> Int {
+  match axis {
+    :x => point.amount(k) + @mirrored(point, 0, k)
+    :y => sum_below(point.count(), i => @upright(point, i) * @step(-@order() / 4 + i, k))
+  }
+}
+
+// Coefficient k of the vector to a point from its image in the x axis.
+spec fn Plane.upright(self, point: Point, k: Int) -> Int {
+  point.amount(k) - @mirrored(point, 0, k)
+}
+
+spec fn Plane.is_rational_along(self, point: Point, axis: Axis) -> Bool {
+  (axis == :x or @order() % 4 == 0 or @is_zero_along(point, :y))
+    and every k in 1..@degree() { @doubled(point, axis, k) == 0 }
+}
+
+// The coordinate is at least `index` widths of `top / bottom`, and less than one more. That's exact
+// if it's rational, and otherwise some table leaves no doubt of it.
+spec fn Plane.has_index(self, point: Point, axis: Axis, top: Int, bottom: Int, index: Int) -> Bool {
+  if @is_rational_along(point, axis) {
+    return is_floor(index, @doubled(point, axis, 0) * bottom, 2 * top)
+  }
+
+  any bits: Size { @table_gives_index(bits, point, axis, top, bottom, index) }
+}
+
+spec fn Plane.table_gives_index(
+  self,
+  bits: Size,
+  point: Point,
+  axis: Axis,
+  top: Int,
+  bottom: Int,
+  index: Int,
+) -> Bool {
+  @table_at(bits) is some(table) and every truth: Truth {
+    if table.allows(truth) {
+      is_floor(
+        index,
+        true_coordinate(point, axis, truth) * bottom,
+        truth.denominator * big.power(2, bits) * top,
+      )
+    }
   }
 }

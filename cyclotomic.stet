@@ -18,7 +18,7 @@ part grid
 part certainty
 part proofs/motions
 part proofs/errors
-part proofs/precedence, proofs/turns, proofs/quotients
+part proofs/precedence, proofs/turns, proofs/quotients, proofs/cells
 
 import big { Integer }
 import ./coefficient { Coefficient, value_at, zeros }

@@ -12,6 +12,12 @@ pub data Cell { column: Integer, row: Integer }
 pub fn Plane.cell(self, point: Point, top: Int, bottom: Int) -> Cell? {
   require point.order == @order()
 
+  claim (result is none) == (top <= 0 or bottom <= 0)
+  claim if result is some(cell) {
+    @has_index(point.numerator(), :x, point.parts() * top, bottom, cell.column.value())
+      and @has_index(point.numerator(), :y, point.parts() * top, bottom, cell.row.value())
+  }
+
   if top <= 0 or bottom <= 0 { return none }
 
   // The numerator is in the same cell of a grid that's enlarged by the denominator.
@@ -19,23 +25,39 @@ pub fn Plane.cell(self, point: Point, top: Int, bottom: Int) -> Cell? {
   Cell { column: @cell_index(numerator, :x, width), row: @cell_index(numerator, :y, width) }
 }
 
-data Width { top: Integer, bottom: Int }
+type Width { top: Integer, bottom: Int }
+  claim @top.value() > 0, @bottom > 0
+
+spec fn Width.fits(self, count: Int, value: Int, bits: Int) -> Bool {
+  is_floor(count, value * @bottom, big.power(2, bits) * @top.value())
+}
 
 // Returns how many widths there are in `value / 2^bits`, rounded down.
 fn Width.count_in(self, value: Integer, bits: Size) -> Integer {
+  claim @fits(result.value(), value.value(), bits)
+
   floor_div(value.mul_int(@bottom).shr(bits), @top)
 }
 
 // Returns a whole point's column or row.
 fn Plane.cell_index(self, point: Point, axis: Axis, width: Width) -> Integer {
+  proved require is_whole_in(self, point)
+
+  claim @has_index(point, axis, width.top.value(), width.bottom, result.value())
+
   if @halves_along(point, axis) is some(halves) { return width.count_in(halves.to_big(), 1) }
   var bits = @table.bits, guess = estimate_along(axis, point, @table)
 
   // allow(may-not-terminate): the gap to the nearest edge grows with the bits, and the error stays.
   loop {
+    invariant @table_at(bits) is some(table) and covers(guess, table, point, axis)
+
     low = width.count_in(guess.value.sub(guess.error), bits)
     high = width.count_in(guess.value.add(guess.error), bits)
-    if low.compare(high) == 0 { return low }
+    if low.compare(high) == 0 {
+      proof ends_settle_index(self, point, axis, width, guess, bits, low.value())
+      return low
+    }
 
     bits = 2 * max(bits, guess.error.magnitude.bit_length())
     guess = estimate_along(axis, point, Table(@relation.order, @degree(), bits))
@@ -45,12 +67,20 @@ fn Plane.cell_index(self, point: Point, axis: Axis, width: Width) -> Integer {
 // Returns twice a whole point's coordinate, which is a whole number if it's rational at all.
 // Returns none if it isn't.
 fn Plane.halves_along(self, point: Point, axis: Axis) -> Coefficient? {
+  proved require is_whole_in(self, point)
+
+  claim (result is not none) == @is_rational_along(point, axis)
+  claim if result is some(halves) { halves.value() == @doubled(point, axis, 0) }
+
   mirrored = @reflect(point, 0)
+  proof equal_exactly_when_amounts_are(point, mirrored)
   if axis == :x { return point.add(mirrored).as_number() }
   if point == mirrored { return Coefficient(0) }
 
   // The difference from the image points due north or south. If its length were rational, one step
   // north would be a point of the plane, and that takes a quarter turn.
   if @order() % 4 != 0 { return none }
-  @rotate(point.sub(mirrored), -@order() / 4).as_number()
+  upright = point.sub(mirrored)
+  proof quarter_turn_doubles_y(self, point, upright)
+  @rotate(upright, -@order() / 4).as_number()
 }

@@ -311,9 +311,8 @@ internal fn Point.factored(self) -> (Coefficient, Point)? {
 
 // Returns the numerator as a number, or none if it has steps in any direction but the first.
 internal fn Point.as_number(self) -> Coefficient? {
-  claim if result is some(number) {
-    @amount(0) == number.value() and every k in 1..@count() { @amount(k) == 0 }
-  }
+  claim (result is not none) == every k in 1..@count() { @amount(k) == 0 }
+  claim if result is some(number) { @amount(0) == number.value() }
 
   @with_amounts(amounts => {
     if amounts[1..].all(amount => amount.is_zero()) { some(copy amounts[0]) } else { none }

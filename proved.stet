@@ -1,7 +1,7 @@
 // Rules about several calls, proved from the claims of each. No caller needs to import this.
 
 import ./cyclotomic {
-  Order, Plane, Point, is_turned, steps_follow_on, turns_add_up, unit_follows_on,
+  Cell, Order, Plane, Point, is_turned, steps_follow_on, turns_add_up, unit_follows_on,
   whole_turn_changes_nothing,
 }
 import ./point as points
@@ -114,4 +114,11 @@ pub proof fn quotient_times_divisor_is_dividend(plane: Plane, a: Point, b: Point
       points.equal_exactly_when_amounts_are(product, a)
     }
   }
+}
+
+pub proof fn each_cell_has_one_key(a: Cell, b: Cell) {
+  claim (a == b) == (a.column.value() == b.column.value() and a.row.value() == b.row.value())
+
+  a.column.equals_by_value(b.column)
+  a.row.equals_by_value(b.row)
 }
