@@ -156,3 +156,32 @@ spec fn Plane.table_gives_index(
     }
   }
 }
+
+// Any two tables allow the same cosines and sines, with direction 0 at (1, 0). That's so if each is
+// within one unit of the real ones.
+internal spec fn tables_agree(plane: Plane) -> Bool {
+  every bits: Size {
+    every other_bits: Size {
+      if plane.table_at(bits) is not none and plane.table_at(other_bits) is not none {
+        any a: Truth {
+          any b: Truth { are_shared(plane, bits, other_bits, a, b) }
+        }
+      }
+    }
+  }
+}
+
+// The two truths are the same values, each scaled for its own table.
+spec fn are_shared(plane: Plane, bits: Size, other_bits: Size, a: Truth, b: Truth) -> Bool {
+  a.cosines == b.cosines
+    and a.sines == b.sines
+    and plane.may_be_true(bits, a)
+    and plane.may_be_true(other_bits, b)
+}
+
+spec fn Plane.may_be_true(self, bits: Size, truth: Truth) -> Bool {
+  @table_at(bits) is some(table)
+    and table.allows(truth)
+    and truth.cosine(0) == truth.denominator * big.power(2, bits)
+    and truth.sine(0) == 0
+}

@@ -18,7 +18,7 @@ part grid
 part certainty
 part proofs/motions
 part proofs/errors
-part proofs/precedence, proofs/turns, proofs/quotients, proofs/cells
+part proofs/precedence, proofs/turns, proofs/quotients, proofs/cells, proofs/shifts
 
 import big { Integer }
 import ./coefficient { Coefficient, value_at, zeros }

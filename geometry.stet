@@ -93,7 +93,7 @@ fn nearest_float(value: Integer, denominator: Integer, bits: Size) -> F64? {
   value.divide_to_float(denominator.shl(bits))
 }
 
-type Axis = x | y
+internal type Axis = x | y
 
 // Returns a coordinate in fixed point and how many of its bits are fraction, or none if it's zero.
 // Its relative error is under 2^-good_bits.

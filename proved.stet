@@ -1,8 +1,8 @@
 // Rules about several calls, proved from the claims of each. No caller needs to import this.
 
 import ./cyclotomic {
-  Cell, Order, Plane, Point, is_turned, steps_follow_on, turns_add_up, unit_follows_on,
-  whole_turn_changes_nothing,
+  Cell, Order, Plane, Point, Shift, is_turned, one_width_east, steps_follow_on, sum_is_shifted,
+  tables_agree, turns_add_up, unit_follows_on, whole_turn_changes_nothing,
 }
 import ./point as points
 import ./sums { ratios_chain }
@@ -121,4 +121,37 @@ pub proof fn each_cell_has_one_key(a: Cell, b: Cell) {
 
   a.column.equals_by_value(b.column)
   a.row.equals_by_value(b.row)
+}
+
+pub proof fn one_width_east_is_the_next_column(
+  plane: Plane,
+  point: Point,
+  width: Point,
+  top: Int,
+  bottom: Int,
+) {
+  require tables_agree(plane), point.order == plane.order(), width.order == plane.order()
+  require width.amount(0) * bottom == top * width.parts()
+  require every k in 1..plane.degree() { width.amount(k) == 0 }
+
+  claim if plane.cell(point, top, bottom) returns some(start) and point.add(width) returns moved {
+    if plane.cell(moved, top, bottom) returns some(end) {
+      end.column.value() == start.column.value() + 1 and end.row.value() == start.row.value()
+    }
+  }
+
+  if plane.cell(point, top, bottom) returns some(start) and point.add(width) returns moved {
+    if plane.cell(moved, top, bottom) returns some(end) {
+      (from, to) = (point.numerator(), moved.numerator())
+      shift = Shift { first: point.parts() * top, second: moved.parts() * top, bottom }
+      prove every k in 0..plane.degree() {
+        shift.takes(from.amount(k), to.amount(k), if k == 0 { 1 } else { 0 })
+      } by {
+        sum_is_shifted(point, width, moved, k, top, bottom, if k == 0 { 1 } else { 0 })
+      }
+
+      one_width_east(plane, from, to, shift, :x, start.column.value(), end.column.value())
+      one_width_east(plane, from, to, shift, :y, start.row.value(), end.row.value())
+    }
+  }
 }
