@@ -60,10 +60,6 @@ proof fn floor_shifts(
   require is_floor(end, to * shift.bottom, unit * shift.second)
 
   claim end == start + count
-
-  (top, bottom) = (to * shift.bottom * shift.first, unit * shift.first * shift.second)
-  prove is_floor(end, top, bottom)
-  prove is_floor(start + count, top, bottom)
 }
 
 // If only the first term moves, a weighted sum moves by that term's weight.
@@ -117,11 +113,6 @@ proof fn image_shifts(plane: Plane, from: Point, to: Point, shift: Shift, k: Int
     1,
     i => plane.step(0 - i, k),
   )
-  prove shift.takes(
-    plane.mirrored(from, 0, k),
-    plane.mirrored(to, 0, k),
-    if k == 0 { 1 } else { 0 },
-  )
 }
 
 proof fn doubled_shifts(plane: Plane, from: Point, to: Point, shift: Shift, axis: Axis, k: Int) {
@@ -169,7 +160,6 @@ proof fn stays_rational(plane: Plane, from: Point, to: Point, shift: Shift, axis
     (plane.upright(from, k) == 0) == (plane.upright(to, k) == 0)
   } by {
     image_shifts(plane, from, to, shift, k)
-    zero_stays(shift, plane.upright(from, k), plane.upright(to, k))
   }
 
   prove every k in 1..plane.degree() {
