@@ -87,8 +87,11 @@ Direction 0 is east, directions count counterclockwise, and y points up. Any Int
 | `plane.compare_along(from, to, p, q)` | Whether `p` is `:before`, `:after` or `:level` with `q` in that direction. Each counts where its perpendicular meets the line. If `from == to`, it's `:level`. |
 | `plane.sorted_along(from, to, points)` | The points in that order. Level ones keep the order that they had. |
 | `plane.position(a)` | `x` and `y` as floats that are right to the last place, or none if one is too large for a float |
+| `plane.cell(a, top, bottom)` | The `Cell` that `a` is in, in a grid of squares that are `top / bottom` steps wide, or none unless both of those Ints are positive |
 | `a.coefficients()`, `a.denominator()` | The stored form, which is `plane.degree()` big integers over a positive one. A *whole* point's denominator is 1. |
 | `plane.lift(a)` | A point of a coarser plane as one of this plane, or none if its order doesn't divide this one's |
+
+A `Cell` has a `column` and a `row`, which are big integers, and it can be the key of a Map or a Set. Cell (0, 0) has its southwest corner at the origin. Columns count eastward and rows northward, and a cell includes only its west and south edges.
 
 Points of different orders are never `==`, and combining them panics. To mix sevenths and twelfths, lift both into `Plane(84)`.
 
@@ -125,7 +128,19 @@ Comparing two points with long denominators is slow, so sort by `sorted_along`, 
 
 Denominators grow with the ends' coefficients. If all 28 of those in order 29 are random up to 100, a crossing's has some 240 bits, and the job takes 9 s.
 
-Time can grow with the square of the order, even for a point that's a single step. One call of `unit`, `rotate`, `reflect`, `side` or `position` can take a tenth of a second at order 30,030, and most of a minute at 255,255. Division and crossings slow down sooner, since their numbers also get longer with the degree: one crossing can take half a second at order 2,310.
+A cell usually takes 1.1 to 1.5 times as long as a position. These are the best times of the same two benchmarks, with a width of 1 / 4, on a machine that was about half as fast as for the tables above.
+
+| Order | cell, of a whole point | its position | cell, of a crossing | its position |
+|-|-|-|-|-|
+| 7 | 1.5 µs | 1.3 µs | 1.5 µs | 1.3 µs |
+| 12 | 1.2 µs | 990 ns | 1.3 µs | 970 ns |
+| 30 | 1.8 µs | 1.6 µs | 1.9 µs | 1.6 µs |
+| 11 | 2.3 µs | 2.1 µs | 2.3 µs | 2.1 µs |
+| 360 | 22 µs | 19 µs | 160 µs | 110 µs |
+
+A point that's exactly on an edge costs no more. Finer cosines are only computed for one that misses an edge by less than about 2^-256 of its coefficients over its denominator.
+
+Time can grow with the square of the order, even for a point that's a single step. One call of `unit`, `rotate`, `reflect`, `side`, `position` or `cell` can take a tenth of a second at order 30,030, and most of a minute at 255,255. Division and crossings slow down sooner, since their numbers also get longer with the degree: one crossing can take half a second at order 2,310.
 
 ## What's proved, and what isn't
 The proofs are about calls that return, and go by the claims of `big`. They stop at two things, which are only tested: that a plane's polynomial is the cyclotomic one, and that its tables of cosines are right.
@@ -138,6 +153,8 @@ The proofs are about calls that return, and go by the claims of `big`. They stop
 - Adding, subtracting, scaling, multiplying, moving or lifting whole points gives a whole point.
 - `fraction` gives none exactly when the denominator is 0, and `div` exactly when the divisor is the origin. `meet_lines` says `:no_line` exactly when a pair is one point twice.
 - A stretch's ends are two of the segments' four, and `compare_along` puts its start before its end along the first segment.
+- `cell` gives none exactly when one of the width's numbers isn't positive. Two cells are `==` exactly when their columns and rows are the same numbers.
+- Where a coordinate is rational, as every one on an edge is, `cell` gives its exact column or row, with no cosines.
 
 **Proved in orders 1 to 60:** any series of rotations is one rotation by their sum, a full turn restores the point, and a quotient times its divisor is `==` to what was divided (proved.stet). The proofs hold for any plane in which turning each unit by one step gives the next. The compiler tries that up to order 60, and a test goes on to 420.
 
@@ -147,8 +164,12 @@ The proofs are about calls that return, and go by the claims of `big`. They stop
 - `compare_along` says `:before` or `:after` only if the dot product has that sign, and `:level` only if it's exactly zero.
 - The bounds that `sorted_along` puts around a point hold it, and comparing two points by such bounds gives as certain an answer. Sorting a list by them is only tested.
 - Each coordinate of a `position` is 0.0 if it's exactly zero, and is otherwise made from a numerator whose relative error is under 2^-55. Dividing that by the denominator, and rounding to a float or to none, is only tested.
+- Any other coordinate is also within the column or row that `cell` gives, however near an edge it is.
+- Adding one width eastward to a point adds one to its column, and leaves its row alone (proved.stet).
 
 certainty.stet has the terms of those. The prover has no real numbers, so they're proved for all the fractions that a table allows. They also take three facts from geometry. The cross product of a and b is the y of b times a's mirror image, and their dot product is its x. Multiplying a vector by denominators, which are positive, changes neither sign. And a point's y is zero when it's its own mirror image, as its x is when it's that image's opposite.
+
+The claims of `cell` take two more facts, to tell which coordinates are rational. A point on the x axis is at a rational place just if all its coefficients but the first are zero. And a y other than 0 can only be rational if the order is a multiple of 4.
 
 **Checked on every call:** points that are combined have the same order. Division multiplies its divisor up to a whole number other than 0, and panics if it doesn't get one. A table of cosines carries a bound on its own error, and panics if that's too large. The arithmetic of the bound is only tested, apart from its distances, and it trusts the float `cos` and `sin` to 40 bits.
 
@@ -157,5 +178,6 @@ certainty.stet has the terms of those. The prover has no real numbers, so they'r
 - The cosines, against Taylor series and values from mpmath.
 - That `meet_lines` and `meet_segments` miss and invent no meeting, and that a crossing is on both. Lines are compared with Cramer's rule in the plain model, and tried a hair from parallel. Segments are compared with a walk along the first one, for every pair on a small grid, also when it's squashed to a hair, and with the known counts for regular polygons.
 - That division gets its whole number, and that quotients are right beyond order 60. Both are tried in every order up to 130, and in 360 and 2,310.
-- That `side`, `compare_along` and `position` end, and that no call panics on good arguments. A collinear point can't be given a side, but that it gets an answer rests on this. They're tried on near misses, `side` with coefficients of up to 30,000 bits.
+- That `side`, `compare_along`, `position` and `cell` end, and that no call panics on good arguments. A collinear point can't be given a side, but that it gets an answer rests on this. They're tried on near misses, `side` and `cell` with coefficients of up to 30,000 bits.
+- That `cell` recognizes every point that's on an edge, without which it wouldn't end. It's tried on each step of every order up to 130, and on distant corners. Its answers are also compared with the plain model.
 - That `position` is right to the last place, against Taylor series, with coefficients that cancel to hundreds of bits, and down to the smallest float.
