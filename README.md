@@ -154,7 +154,7 @@ The proofs are about calls that return, and go by the claims of `big`. They stop
 - `fraction` gives none exactly when the denominator is 0, and `div` exactly when the divisor is the origin. `meet_lines` says `:no_line` exactly when a pair is one point twice.
 - A stretch's ends are two of the segments' four, and `compare_along` puts its start before its end along the first segment.
 - `cell` gives none exactly when one of the width's numbers isn't positive. Two cells are `==` exactly when their columns and rows are the same numbers.
-- Where a coordinate is rational, as every one on an edge is, `cell` gives its exact column or row, with no cosines.
+- Where a coordinate is rational, as every one on an edge is, `cell` gives its exact column or row, with no cosines. Which ones are rational rests on two facts, given below.
 
 **Proved in orders 1 to 60:** any series of rotations is one rotation by their sum, a full turn restores the point, and a quotient times its divisor is `==` to what was divided (proved.stet). The proofs hold for any plane in which turning each unit by one step gives the next. The compiler tries that up to order 60, and a test goes on to 420.
 
@@ -179,5 +179,5 @@ The claims of `cell` take two more facts, to tell which coordinates are rational
 - That `meet_lines` and `meet_segments` miss and invent no meeting, and that a crossing is on both. Lines are compared with Cramer's rule in the plain model, and tried a hair from parallel. Segments are compared with a walk along the first one, for every pair on a small grid, also when it's squashed to a hair, and with the known counts for regular polygons.
 - That division gets its whole number, and that quotients are right beyond order 60. Both are tried in every order up to 130, and in 360 and 2,310.
 - That `side`, `compare_along`, `position` and `cell` end, and that no call panics on good arguments. A collinear point can't be given a side, but that it gets an answer rests on this. They're tried on near misses, `side` and `cell` with coefficients of up to 30,000 bits.
-- That `cell` recognizes every point that's on an edge, without which it wouldn't end. It's tried on each step of every order up to 130, and on distant corners. Its answers are also compared with the plain model.
+- That the two facts behind `cell` find every point that's on an edge, without which it wouldn't end. It's tried on each step of every order up to 130, and on distant corners. Its answers are also compared with the plain model.
 - That `position` is right to the last place, against Taylor series, with coefficients that cancel to hundreds of bits, and down to the smallest float.
