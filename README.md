@@ -143,7 +143,7 @@ A point that's exactly on an edge costs no more. Finer cosines are only computed
 Time can grow with the square of the order, even for a point that's a single step. One call of `unit`, `rotate`, `reflect`, `side`, `position` or `cell` can take a tenth of a second at order 30,030, and most of a minute at 255,255. Division and crossings slow down sooner, since their numbers also get longer with the degree: one crossing can take half a second at order 2,310.
 
 ## What's proved, and what isn't
-The proofs are about calls that return, and go by the claims of `big`. They stop at two things, which are only tested: that a plane's polynomial is the cyclotomic one, and that its tables of cosines are right.
+The proofs are about calls that return, and rely on the claims of `big`, the library of big integers. Two things that they need are only tested: that a plane's polynomial is the cyclotomic one, and that its tables of cosines are right. They also assume a few facts of mathematics, listed below.
 
 **Proved of points,** in every order, at any size, and with or without the heap:
 - Two points are `==` exactly when they have the same order, and each coefficient over the denominator is the same fraction. A point is always in lowest terms, a whole one is packed whenever it can be, and a coefficient is kept in one word whenever it fits.
@@ -154,22 +154,25 @@ The proofs are about calls that return, and go by the claims of `big`. They stop
 - `fraction` gives none exactly when the denominator is 0, and `div` exactly when the divisor is the origin. `meet_lines` says `:no_line` exactly when a pair is one point twice.
 - A stretch's ends are two of the segments' four, and `compare_along` puts its start before its end along the first segment.
 - `cell` gives none exactly when one of the width's numbers isn't positive. Two cells are `==` exactly when their columns and rows are the same numbers.
-- Where a coordinate is rational, as every one on an edge is, `cell` gives its exact column or row, with no cosines. Which ones are rational rests on two facts, given below.
+- Where a coordinate is rational, as every one on an edge is, `cell` gives its exact column or row, with no cosines.
 
-**Proved in orders 1 to 60:** any series of rotations is one rotation by their sum, a full turn restores the point, and a quotient times its divisor is `==` to what was divided (proved.stet). The proofs hold for any plane in which turning each unit by one step gives the next. The compiler tries that up to order 60, and a test goes on to 420.
+**Proved in orders 1 to 60:** any series of rotations around the origin is one rotation by their sum, a full turn restores the point, and a quotient times its divisor is `==` to what was divided (proved.stet). The proofs hold for any plane in which turning each unit by one step gives the next. The compiler tries that up to order 60, and a test goes on to 420.
 
 **Proved if each cosine and sine is within one unit of its table's last place:**
-- `side` says `:left` or `:right` only if the cross product has that sign, whatever the errors are. That covers the 30-bit first try with its error bounds, and each finer one.
-- `side` says `:collinear` only if the cross product is exactly zero, which it finds with no cosines.
-- `compare_along` says `:before` or `:after` only if the dot product has that sign, and `:level` only if it's exactly zero.
-- The bounds that `sorted_along` puts around a point hold it, and comparing two points by such bounds gives as certain an answer. Sorting a list by them is only tested.
-- Each coordinate of a `position` is 0.0 if it's exactly zero, and is otherwise made from a numerator whose relative error is under 2^-55. Dividing that by the denominator, and rounding to a float or to none, is only tested.
-- Any other coordinate is also within the column or row that `cell` gives, however near an edge it is.
+- `side` never names the wrong side, however near the line a point is. It says `:collinear` only if the three points are exactly on one line.
+- `compare_along` never puts two points in the wrong order, and says `:level` only if they're exactly level.
+- The same goes for the faster comparison that `sorted_along` uses. That it then returns all the points in order, with level ones as they were, is only tested.
+- `position` gives 0.0 for a coordinate that's exactly zero. For any other, it finds the numerator with a relative error under 2^-55. Dividing that by the denominator, and rounding to a float or to none, is only tested.
+- A point is in the cell that `cell` gives, however near an edge it is.
 - Adding one width eastward to a point adds one to its column, and leaves its row alone (proved.stet).
 
-certainty.stet has the terms of those. The prover has no real numbers, so they're proved for all the fractions that a table allows. They also take three facts from geometry. The cross product of a and b is the y of b times a's mirror image, and their dot product is its x. Multiplying a vector by denominators, which are positive, changes neither sign. And a point's y is zero when it's its own mirror image, as its x is when it's that image's opposite.
+These proofs use no real numbers. They hold for all fractions that are within one unit of a table's entries, as certainty.stet sets out.
 
-The claims of `cell` take two more facts, to tell which coordinates are rational. A point on the x axis is at a rational place just if all its coefficients but the first are zero. And a y other than 0 can only be rational if the order is a multiple of 4.
+**Assumed from mathematics,** where a point's *image* is its reflection in the x axis:
+- The cross product of a and b, whose sign gives a side, is the y of the product of b and a's image. Their dot product, whose sign gives an order, is its x. Multiplying a vector by a positive number changes neither sign.
+- A point plus its image lies on the x axis, at twice the point's x. A point minus its image, turned a quarter turn clockwise, lies there at twice its y.
+- A point on the x axis is at a rational place just if all its coefficients but the first are zero.
+- A y other than 0 can only be rational if the order is a multiple of 4.
 
 **Checked on every call:** points that are combined have the same order. Division multiplies its divisor up to a whole number other than 0, and panics if it doesn't get one. A table of cosines carries a bound on its own error, and panics if that's too large. The arithmetic of the bound is only tested, apart from its distances, and it trusts the float `cos` and `sin` to 40 bits.
 
@@ -178,6 +181,6 @@ The claims of `cell` take two more facts, to tell which coordinates are rational
 - The cosines, against Taylor series and values from mpmath.
 - That `meet_lines` and `meet_segments` miss and invent no meeting, and that a crossing is on both. Lines are compared with Cramer's rule in the plain model, and tried a hair from parallel. Segments are compared with a walk along the first one, for every pair on a small grid, also when it's squashed to a hair, and with the known counts for regular polygons.
 - That division gets its whole number, and that quotients are right beyond order 60. Both are tried in every order up to 130, and in 360 and 2,310.
-- That `side`, `compare_along`, `position` and `cell` end, and that no call panics on good arguments. A collinear point can't be given a side, but that it gets an answer rests on this. They're tried on near misses, `side` and `cell` with coefficients of up to 30,000 bits.
-- That the two facts behind `cell` find every point that's on an edge, without which it wouldn't end. It's tried on each step of every order up to 130, and on distant corners. Its answers are also compared with the plain model.
+- That `side`, `compare_along`, `position` and `cell` end, and that no call panics on good arguments. So it's proved that a point on a line is never called `:left` or `:right`, but only tested that it gets the answer `:collinear`. All four are tried on near misses, `side` and `cell` with coefficients of up to 30,000 bits.
+- That `cell` recognizes every point that's on an edge, without which it wouldn't end. It's tried on each step of every order up to 130, and on distant corners. Its answers are also compared with the plain model.
 - That `position` is right to the last place, against Taylor series, with coefficients that cancel to hundreds of bits, and down to the smallest float.
