@@ -1,22 +1,12 @@
 // Runs the package on far larger orders, coefficients and paths than a tiling usually has.
 
-import cyclotomic { Plane, Point }
-
-fn check(holds: Bool, rule: Str) {
-  if not holds { panic("broken: {rule}") }
-}
+import cyclotomic { Plane }
+import ./checks { check, tiny }
 
 fn timed(label: Str, work: fn()) {
   start = Clock.monotonic()
   work()
   Console.print("{label}: {Clock.monotonic() - start}")
-}
-
-// Returns 2 cos(1 / order of a turn) - 2, squared this many times. It's tiny, and it's positive.
-fn tiny(plane: Plane, squarings: Int) -> Point {
-  var number = plane.unit(1).add(plane.unit(-1)).sub(plane.point([2]))
-  for _ in 0..squarings { number = plane.mul(number, number) }
-  number
 }
 
 fn near_a_line(order: Int, squarings: Int) {

@@ -1,0 +1,27 @@
+// What the scripts in this folder share.
+
+import cyclotomic { Plane, Point }
+import tasks
+
+pub fn check(holds: Bool, rule: Str) {
+  if not holds { panic("broken: {rule}") }
+}
+
+// Fails if the work takes ten seconds. It counts the processor's time, which other jobs don't use
+// up.
+pub fn promptly(label: Str, work: concurrent fn()) {
+  start = Clock.monotonic()
+  tasks.isolated(limits: tasks.Limits { cpu: :total(10s) }, work) catch e {
+    Console.print("{label}: stopped")
+    fail e
+  }
+
+  Console.print("{label}: {Clock.monotonic() - start}")
+}
+
+// Returns 2 cos(1 / order of a turn) - 2, squared this many times. It's tiny, and it's positive.
+pub fn tiny(plane: Plane, squarings: Int) -> Point {
+  var number = plane.unit(1).add(plane.unit(-1)).sub(plane.point([2]))
+  for _ in 0..squarings { number = plane.mul(number, number) }
+  number
+}
