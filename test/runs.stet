@@ -1,7 +1,8 @@
-// Long runs of arithmetic, in which one point's denominator grows to some 100,000 bits.
+// Long runs of arithmetic, in which one point's denominator has 100,000 bits or more.
 
 import big { Integer }
 import cyclotomic { Plane, Point }
+import random
 import ./checks { check, promptly }
 
 fn quotient(plane: Plane, a: Point, b: Point) -> Point {
@@ -61,9 +62,68 @@ fn sum_of_crossings() {
   check(sum == plane.origin() and sum.denominator().to_int() == 1, "nothing is left of the sum")
 }
 
+// Every way to combine a long point with something short.
+type Call =
+  | add
+  | add_to
+  | sub
+  | sub_from
+  | scale
+  | mul
+  | mul_into
+  | div
+  | rotate
+  | reflect
+  | rotate_about
+  | reflect_about
+  | be_center
+
+fn combined(plane: Plane, call: Call, long: Point, short: Point, number: Int) -> Point {
+  match call {
+    :add => long.add(short)
+    :add_to => short.add(long)
+    :sub => long.sub(short)
+    :sub_from => short.sub(long)
+    :scale => long.scale(number)
+    :mul => plane.mul(long, short)
+    :mul_into => plane.mul(short, long)
+    :div => quotient(plane, long, short)
+    :rotate => plane.rotate(long, number)
+    :reflect => plane.reflect(long, number)
+    :rotate_about => plane.rotate_about(short, long, number)
+    :reflect_about => plane.reflect_about(short, long, number)
+    :be_center => plane.rotate_about(long, short, number)
+  }
+}
+
+fn drawn_fraction(plane: Plane, edit rng: random.Rng, terms: Size, bytes: Size) -> Point {
+  numbers =
+    List.filled_by(terms + 1, _ => big.Nat.from_bytes(rng.bytes(bytes)).to_integer().add_int(1))
+  plane.fraction(numbers[1..], numbers[0]) else panic("the denominator is positive")
+}
+
+// A call whose time goes with the square of the length takes a good part of a second here.
+fn every_call(order: Int, repeats: Size) {
+  plane = Plane(order)
+  var rng = random.new(order)
+  long = drawn_fraction(plane, edit rng, plane.degree(), 25_000)
+  drawn = List.filled_by(repeats, _ => {
+    (drawn_fraction(plane, edit rng, min(3, plane.degree()), 1), rng.between(-1000, 1000))
+  })
+
+  for call in Call.all {
+    promptly("{repeats} calls of {call.name} in order {order}", () => {
+      for (short, number) in drawn {
+        check(combined(plane, call, long, short, number).order == order, "a call keeps its plane")
+      }
+    })
+  }
+}
+
 fn main() {
   promptly("a spiral of products", () => spiral(by_one_product))
   promptly("a spiral that's turned, scaled and divided", () => spiral(by_three_calls))
   promptly("a whirl, in and out again", whirl)
   promptly("a sum of crossings, and back", sum_of_crossings)
+  for order in [2, 7, 12, 29, 30] { every_call(order, 100) }
 }
