@@ -9,7 +9,7 @@ pub type Fraction { pub readonly amounts: List<Coefficient>, pub readonly denomi
 
 Fraction is Equal
 
-spec fn divides(factor: Int, number: Int) -> Bool {
+pub spec fn divides(factor: Int, number: Int) -> Bool {
   opaque
 
   claim number != 0 or result
@@ -22,7 +22,7 @@ spec fn divides_all(factor: Int, amounts: [Coefficient], number: Int) -> Bool {
 }
 
 // A number of any size, since `every n: Int` only covers 64 bits.
-spec data Factor { value: Int }
+pub spec data Factor { value: Int }
 
 spec fn is_in_lowest_terms(amounts: [Coefficient], denominator: Int) -> Bool {
   opaque
@@ -31,8 +31,19 @@ spec fn is_in_lowest_terms(amounts: [Coefficient], denominator: Int) -> Bool {
   }
 }
 
-pub fn Fraction.new(amounts: [Coefficient], denominator: Coefficient) -> Fraction {
+// Whatever cancels has to divide `bound`, so 0 is always right. But finding what two long numbers
+// share takes the square of their length, and a short bound spares that.
+pub fn Fraction.new(
+  amounts: [Coefficient],
+  denominator: Coefficient,
+  bound: Coefficient = Coefficient(0),
+) -> Fraction {
   proved require denominator.value() > 0
+  proved require every factor: Factor {
+    if divides_all(factor.value, amounts, denominator.value()) {
+      divides(factor.value, bound.value())
+    }
+  }
 
   claim result.amounts.size == amounts.size
   claim every k in 0..amounts.size {
@@ -40,7 +51,7 @@ pub fn Fraction.new(amounts: [Coefficient], denominator: Coefficient) -> Fractio
       == value_at(amounts, k) * result.denominator.value()
   }
 
-  common = common_factor(amounts, denominator)
+  common = common_factor(amounts, gcd(bound, denominator))
   (tops, bottom) = (divided(amounts, common), exact_quotient(denominator, common))
   proof no_factor_is_left(amounts, denominator.value(), common.value(), tops, bottom.value())
   Fraction { amounts: tops, denominator: bottom }
@@ -114,7 +125,7 @@ spec fn have_same_factors(a: Int, b: Int, c: Int, d: Int) -> Bool {
 }
 
 // This is Euclid's algorithm. The one in `big` has no claims, and would put words on the heap.
-fn gcd(a: Coefficient, b: Coefficient) -> Coefficient {
+pub fn gcd(a: Coefficient, b: Coefficient) -> Coefficient {
   proved require b.value() >= 0
 
   claim result.value() >= 0, have_same_factors(result.value(), 0, a.value(), b.value())

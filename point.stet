@@ -2,7 +2,7 @@
 
 import big { Integer }
 import ./coefficient { Coefficient, value_at }
-import ./fraction { Fraction }
+import ./fraction { Factor, Fraction, divides }
 import ./packed { Lanes, lane_count }
 import ./relation { degree_of }
 
@@ -97,9 +97,29 @@ internal inline fn Point.with_words(self, words: [Int; lane_count]) -> Point {
   Point.from_reduced(@order, words[..@degree].map(word => Coefficient(word)))
 }
 
-// Divides a whole point by a positive number.
-internal inline fn Point.over(take self, denominator: Coefficient) -> Point {
+// The factor divides every coefficient.
+internal spec fn Point.has_factor(self, factor: Int) -> Bool {
+  every k in 0..@count() { divides(factor, @amount(k)) }
+}
+
+// Whatever would cancel, if the coefficients were put over this denominator, divides `bound`.
+internal spec fn Point.cancels_within(self, denominator: Int, bound: Int) -> Bool {
+  every factor: Factor {
+    if divides(factor.value, denominator) and @has_factor(factor.value) {
+      divides(factor.value, bound)
+    }
+  }
+}
+
+// Divides a whole point by a positive number. If both are long, that's slow without a short bound
+// on what cancels.
+internal inline fn Point.over(
+  take self,
+  denominator: Coefficient,
+  bound: Coefficient = Coefficient(0),
+) -> Point {
   proved require @parts() == 1, denominator.value() > 0
+  proved require @cancels_within(denominator.value(), bound.value())
 
   claim result.order == old @order
   claim every k in 0..result.count() {
@@ -107,7 +127,7 @@ internal inline fn Point.over(take self, denominator: Coefficient) -> Point {
   }
 
   if denominator.is_one() { return self }
-  @with_fraction(@with_amounts(amounts => Fraction(amounts, denominator)))
+  @with_fraction(@with_amounts(amounts => Fraction(amounts, denominator, bound)))
 }
 
 fn Point.with_fraction(self, take ratio: Fraction) -> Point {
@@ -200,7 +220,7 @@ pub fn Point.add(self, other: Point) -> Point {
   }
 
   if @is_whole() and other.is_whole() { return @combine(other, (a, b) => a.add(b)) }
-  @cross_multiplied(other, 1).over(@common_denominator(other))
+  @add_fraction(other, 1)
 }
 
 pub fn Point.sub(self, other: Point) -> Point {
@@ -220,7 +240,17 @@ pub fn Point.sub(self, other: Point) -> Point {
   }
 
   if @is_whole() and other.is_whole() { return @combine(other, (a, b) => a.sub(b)) }
-  @cross_multiplied(other, -1).over(@common_denominator(other))
+  @add_fraction(other, -1)
+}
+
+// Adds `sign` times the other point. Both are in lowest terms, so all that can cancel is what their
+// denominators share, once from each.
+inline fn Point.add_fraction(self, other: Point, sign: Int) -> Point {
+  proved require @order == other.order, sign == 1 or sign == -1
+
+  shared = fraction.gcd(@stored_denominator(), other.stored_denominator())
+  top = @cross_multiplied(other, sign)
+  top.over(@common_denominator(other), bound: shared.mul(shared))
 }
 
 // Returns a whole vector that points from here toward the other point. It's their difference times
@@ -271,7 +301,7 @@ pub fn Point.scale(self, factor: Int) -> Point {
     return @with_words(packed.words_by(k => Int(lanes[k]) * small))
   }
 
-  @numerator_times(Coefficient(factor)).over(@stored_denominator())
+  @numerator_times(Coefficient(factor)).over(@stored_denominator(), bound: Coefficient(factor))
 }
 
 fn Point.numerator_times(self, factor: Coefficient) -> Point {
