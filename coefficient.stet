@@ -74,6 +74,14 @@ pub fn Coefficient.is_negative(self) -> Bool {
   }
 }
 
+// Returns how many bits the number takes without its sign.
+pub fn Coefficient.bit_length(self) -> Int {
+  match @digits {
+    :word(number) => u64(i128(number).abs()).bit_width()
+    :wide(number) => number.value.magnitude.bit_length()
+  }
+}
+
 pub fn Coefficient.neg(self) -> Coefficient {
   claim result.value() == -@value()
 

@@ -11,6 +11,7 @@
 pub module
 
 part division
+part cancellation
 part geometry
 part ordering
 part crossings
@@ -228,7 +229,8 @@ pub fn Plane.rotate(self, point: Point, steps: Int) -> Point {
     return point.with_words(directions.rotate(lanes, turn))
   }
 
-  @redirect(point, direction => turn + direction).over(point.stored_denominator())
+  moved = @redirect(point, direction => turn + direction)
+  moved.over(point.stored_denominator(), bound: @rotation_bound(point))
 }
 
 pub fn Plane.rotate_about(self, center: Point, point: Point, steps: Int) -> Point {
@@ -261,7 +263,9 @@ pub fn Plane.reflect(self, point: Point, half_steps: Int) -> Point {
     return point.with_words(directions.reflect(lanes, turn))
   }
 
-  @redirect(point, direction => turn - direction).over(point.stored_denominator())
+  image = @redirect(point, direction => turn - direction)
+  bound = @reflection_bound(point, turn, image)
+  image.over(point.stored_denominator(), bound)
 }
 
 pub fn Plane.reflect_about(self, center: Point, point: Point, half_steps: Int) -> Point {

@@ -179,6 +179,10 @@ internal inline fn Point.stored_denominator(self) -> Coefficient {
   if @form is :fraction(ratio) { ratio.value.denominator } else { Coefficient(1) }
 }
 
+internal inline fn Point.denominator_bits(self) -> Int {
+  if @form is :fraction(ratio) { ratio.value.denominator.bit_length() } else { 1 }
+}
+
 internal inline fn Point.is_whole(self) -> Bool {
   claim result == (@parts() == 1)
 
