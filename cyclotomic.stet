@@ -173,6 +173,15 @@ pub fn Plane.mul(self, a: Point, b: Point) -> Point {
     result.has_ratio(k, @product(a, b, k), a.parts() * b.parts())
   }
 
+  if a.is_whole() and b.is_whole() { return @numerator_product(a, b) }
+  @numerator_product(a, b).over(a.common_denominator(b), bound: @product_bound(a, b))
+}
+
+fn Plane.numerator_product(self, a: Point, b: Point) -> Point {
+  proved require a.order == @order(), b.order == @order()
+
+  claim is_product(self, a, b, result)
+
   if @directions is some(directions) and a.lanes() is some(x) and b.lanes() is some(y) {
     proof lanes_multiply(self, directions, a, b, x, y)
     return a.with_words(directions.mul(x, y))
@@ -184,7 +193,7 @@ pub fn Plane.mul(self, a: Point, b: Point) -> Point {
   }))
 
   proof polynomials_multiply(self, a, b, product)
-  @sum(product, direction => direction).over(a.common_denominator(b))
+  @sum(product, direction => direction)
 }
 
 fn polynomial_product(a: [Coefficient], b: [Coefficient]) -> List<Coefficient> {

@@ -19,6 +19,14 @@ pub fn Plane.div(self, a: Point, b: Point) -> Point? {
     }
   }
 
+  if not @dwarfs(a, b) { return @quotient(a, b) }
+  inverse = try @quotient(@unit(0), b)
+  top = @numerator_product(a, inverse)
+  top.over(a.common_denominator(inverse), bound: inverse.common_denominator(b))
+}
+
+// The same, with no bound on what cancels.
+fn Plane.quotient(self, a: Point, b: Point) -> Point? {
   // A factor that stayed in the divisor would be raised to the power of the plane's degree.
   (factor, divisor) = try b.factored()
   spec rest = divisor
@@ -59,8 +67,8 @@ fn Plane.rationalized(self, take dividend: Point, take divisor: Point) -> (Point
         exponent /= prime
         others = @rest_of_cycle(bottom, @power(base, exponent), prime) else continue
         spec before = (top, bottom)
-        top = @mul(others, top)
-        bottom = @mul(others, bottom)
+        top = @numerator_product(others, top)
+        bottom = @numerator_product(others, bottom)
         proof same_factor_keeps_ratio(self, a, b, others, before, (top, bottom))
       }
     }
@@ -84,9 +92,11 @@ fn Plane.rest_of_cycle(self, point: Point, multiplier: Int, length: Int) -> Poin
   // Conjugating the product of the first few gives that of the next few, so their count can double.
   var product = copy first, count = 1
   for bit in reverse 0..(length - 1).bit_width() - 1 {
-    product = @mul(product, @conjugate(product, @power(multiplier, count)))
+    product = @numerator_product(product, @conjugate(product, @power(multiplier, count)))
     count = (length - 1) >> bit
-    if count % 2 == 1 { product = @mul(first, @conjugate(product, multiplier)) }
+    if count % 2 == 1 {
+      product = @numerator_product(first, @conjugate(product, multiplier))
+    }
   }
 
   product

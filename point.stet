@@ -183,6 +183,18 @@ internal inline fn Point.denominator_bits(self) -> Int {
   if @form is :fraction(ratio) { ratio.value.denominator.bit_length() } else { 1 }
 }
 
+// Returns how many bits it takes to count the numerator's steps, in all directions together.
+internal fn Point.numerator_bits(self) -> Int {
+  @with_amounts(amounts => {
+    var steps = Coefficient(0)
+    for amount in amounts {
+      steps = if amount.is_negative() { steps.sub(amount) } else { steps.add(amount) }
+    }
+
+    steps.bit_length()
+  })
+}
+
 internal inline fn Point.is_whole(self) -> Bool {
   claim result == (@parts() == 1)
 
