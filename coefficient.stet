@@ -144,6 +144,8 @@ pub inline fn Coefficient.add_product(edit self, a: Coefficient, b: Coefficient)
     }
   }
 
+  // Even adding 0 would copy a wide total.
+  if b.is_zero() { return }
   self = Coefficient.from_big(@added_to(wide_product(a, b)))
 }
 
