@@ -249,6 +249,15 @@ pub fn Plane.rotate_about(self, center: Point, point: Point, steps: Int) -> Poin
   }
 
   arm = point.sub(center)
+
+  // A long center makes a long arm, and adding those two is slow. So this starts from the point.
+  if @is_long(center)
+      and 2 * point.denominator_bits() < center.denominator_bits()
+      and @closes_turn() {
+    chord = @mul(@unit(steps).sub(@unit(0)), arm)
+    return point.add(chord)
+  }
+
   moved = @rotate(arm, steps)
   end = moved.add(center)
   proof adds_offset(end, center, moved, k => @turned(arm, steps, k), arm.parts())
