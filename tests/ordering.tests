@@ -100,6 +100,17 @@ test "so does sorting points that are a hair apart, or along a hair" {
   }
 }
 
+test "a sort along a hair tells level points from those a far finer hair apart" {
+  plane = Plane(7)
+  (origin, u) = (plane.origin(), List.filled_by(7, k => plane.unit(k)))
+  var hair = small_negative(plane)
+  for _ in 0..8 { hair = plane.mul(hair, hair) }
+  p = u[1].add(plane.mul(hair, hair))
+  points = [p, u[6], u[0], u[1], u[2]]
+  expect plane.sorted_along(origin, hair, points) == [u[2], u[6], u[1], p, u[0]]
+  expect plane.sorted_along(hair, origin, points) == [u[0], p, u[6], u[1], u[2]]
+}
+
 test "another plane's points can't be put in order" {
   sim.allow_panics(2)
   (plane, stranger) = (Plane(12), Plane(5).unit(1))
