@@ -1,3 +1,4 @@
+import big { Integer }
 import cyclotomic { Plane, Point, Precedence }
 import sim
 import tasks
@@ -109,6 +110,39 @@ test "a sort along a hair tells level points from those a far finer hair apart" 
   points = [p, u[6], u[0], u[1], u[2]]
   expect plane.sorted_along(origin, hair, points) == [u[2], u[6], u[1], p, u[0]]
   expect plane.sorted_along(hair, origin, points) == [u[0], p, u[6], u[1], u[2]]
+}
+
+// A positive factor, which is tiny from order 7 on.
+data Zoom { squarings: Squarings, halvings: Halvings }
+type Squarings = Int where 1 <= it <= 8
+type Halvings = Int where 0 <= it <= 1200
+
+fn Zoom.factor(self, plane: Plane) -> Point? {
+  var hair = if plane.order() == 1 { plane.unit(0) } else { small_negative(plane) }
+  for _ in 0..@squarings { hair = plane.mul(hair, hair) }
+  plane.fraction(hair.coefficients(), Integer.from_int(1).shl(@halvings))
+}
+
+test "a sort is the same at any scale, along a direction of any length" (
+  choice: OrderChoice,
+  shares: [Share; 3],
+  paths: List<[i8; 4]>,
+  zooms: [Zoom; 2],
+) {
+  plane = Plane(orders[choice])
+  [center, from, along] = shares.map(share => point_of(plane, share)) else panic("three points")
+  (scale, length) = (try zooms[0].factor(plane), try zooms[1].factor(plane))
+
+  // Each end comes twice, and has a third point that's level with it.
+  across = plane.rotate(along, 1).sub(plane.rotate(along, -1))
+  ends = paths.map(path => plane.point(path.map(amount => Int(amount))))
+  pattern = ends + ends.map(end => end.add(across)) + ends
+  var expected = copy pattern
+  expected.sort_with((p, q) => plane.compare_along(plane.origin(), along, p, q) == :before)
+
+  zoomed = pattern.map(point => center.add(plane.mul(point, scale)))
+  expect plane.sorted_along(from, from.add(plane.mul(along, length)), zoomed)
+    == expected.map(point => center.add(plane.mul(point, scale)))
 }
 
 test "another plane's points can't be put in order" {
