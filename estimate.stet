@@ -44,6 +44,11 @@ pub fn Estimate.mul(self, other: Estimate) -> Estimate {
   Estimate { value: @value.mul(other.value), error }
 }
 
+// Divides by 2^bits. The value and the error each lose less than 1 to rounding.
+pub fn Estimate.shr(self, bits: Size) -> Estimate {
+  Estimate { value: @value.shr(bits), error: @error.shr(bits).add_int(2) }
+}
+
 // How far a product can be from that of the two values.
 pub spec fn Estimate.spread_with(self, other: Estimate) -> Int {
   spread(@value.value(), @error.value(), other.value.value(), other.error.value())

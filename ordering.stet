@@ -40,8 +40,9 @@ inline fn Plane.precedence(self, along: Point, apart: Point) -> Precedence {
 pub fn Plane.sorted_along(self, from: Point, to: Point, points: [Point]) -> List<Point> {
   require from.order == @order(), to.order == @order(), points.all(point => point.order == @order())
 
-  ruler = @ruler(from.heading_to(to))
-  brackets = points.map(point => @bracket(ruler, point))
+  if from == to or points.size < 2 { return copy points }
+  ruler = @ruler(from.heading_to(to), @table)
+  brackets = points.map(point => @bracket(ruler, @table, point))
   var ranking = List.filled_by(points.size, at => at)
   ranking.sort_with((i, j) => {
     @compare_bracketed(ruler.along, points[i], points[j], brackets[i], brackets[j]) == :before
@@ -50,26 +51,39 @@ pub fn Plane.sorted_along(self, from: Point, to: Point, points: [Point]) -> List
   ranking.map(at => points[at])
 }
 
-// A direction, with its coordinates.
-data Ruler { along: Point, x: Estimate, y: Estimate }
+// A direction, with its coordinates from cosines of `bits` bits, less the last `dropped` of those.
+data Ruler { along: Point, x: Estimate, y: Estimate, bits: Size, dropped: Size }
 
-fn Plane.ruler(self, take along: Point) -> Ruler {
+// Measures a direction to about as many good bits as the table has, however short it is. It mustn't
+// be the origin.
+fn Plane.ruler(self, take along: Point, table: Table) -> Ruler {
   claim identical(result.along, old along), is_true_ruler(result, @table)
 
-  (x, y) = (estimate_along(:x, along, @table), estimate_along(:y, along, @table))
-  Ruler { along, x, y }
+  var bits = table.bits, x = estimate_along(:x, along, table), y = estimate_along(:y, along, table)
+
+  // allow(may-not-terminate): a coordinate isn't 0, so it grows with the bits while the error stays.
+  while not x.is_good_to(table.bits / 2) and not y.is_good_to(table.bits / 2) {
+    bits = 2 * max(bits, x.error.magnitude.bit_length())
+    finer = Table(@relation.order, @degree(), bits)
+    (x, y) = (estimate_along(:x, along, finer), estimate_along(:y, along, finer))
+  }
+
+  // More bits than the points are measured to would only slow down each one's product.
+  length = max(x.value.magnitude.bit_length(), y.value.magnitude.bit_length())
+  dropped = max(length - table.bits, 0)
+  Ruler { along, x: x.shr(dropped), y: y.shr(dropped), bits, dropped }
 }
 
 // Bounds on a point's dot product with a direction, in fixed point. It's at least `low`, and less
 // than `high + 1`.
 data Bracket { low: Integer, high: Integer }
 
-fn Plane.bracket(self, ruler: Ruler, point: Point) -> Bracket {
+fn Plane.bracket(self, ruler: Ruler, table: Table, point: Point) -> Bracket {
   proved require is_true_ruler(ruler, @table)
 
   claim surrounds(result, @table, ruler.along, point)
 
-  (x, y) = (estimate_along(:x, point, @table), estimate_along(:y, point, @table))
+  (x, y) = (estimate_along(:x, point, table), estimate_along(:y, point, table))
   (dot, denominator) = (ruler.x.mul(x).add(ruler.y.mul(y)), point.denominator())
   bracket = Bracket {
     low: floor_div(dot.value.sub(dot.error), denominator),
