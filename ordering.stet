@@ -35,20 +35,82 @@ inline fn Plane.precedence(self, along: Point, apart: Point) -> Precedence {
 }
 
 // Returns the points in the order that `compare_along` gives. Level ones stay in the order that
-// they had. This measures each point once, so it's far faster than comparing fractions pair by
-// pair.
+// they had. This keeps what it measures of each point, so it's far faster than comparing fractions
+// or tiny gaps pair by pair.
 pub fn Plane.sorted_along(self, from: Point, to: Point, points: [Point]) -> List<Point> {
   require from.order == @order(), to.order == @order(), points.all(point => point.order == @order())
 
   if from == to or points.size < 2 { return copy points }
-  ruler = @ruler(from.heading_to(to), @table)
-  brackets = points.map(point => @bracket(ruler, @table, point))
+  var survey = Survey(self, from.heading_to(to), points)
   var ranking = List.filled_by(points.size, at => at)
-  ranking.sort_with((i, j) => {
-    @compare_bracketed(ruler.along, points[i], points[j], brackets[i], brackets[j]) == :before
-  })
-
+  ranking.sort_with((i, j) => survey.compare(i, j) == :before)
   ranking.map(at => points[at])
+}
+
+// What a sort has measured of its points. The first gauge has the plane's own cosines, and each
+// later one has twice as many bits as the last.
+type Survey { plane: read Plane, along: Point, points: [Point], gauges: List<Gauge> }
+
+fn Survey.new(plane: Plane, take along: Point, points: [Point]) -> Survey {
+  var gauge = plane.gauge(along, plane.table, points.size)
+  for at in 0..points.size { gauge.measure(points, at) }
+  Survey { plane, along, points, gauges: [gauge] }
+}
+
+// Compares two of the points, as `compare_along` would.
+fn Survey.compare(edit self, i: Size, j: Size) -> Precedence {
+  claim if @points[i].heading_to(@points[j]) returns apart {
+    @plane.is_precedence(@along, apart, result)
+  }
+
+  for gauge in @gauges {
+    if gauge.compare(i, j) is some(answer) { return answer }
+  }
+
+  apart = @points[i].heading_to(@points[j])
+  for edit gauge in @gauges[1..] {
+    if not @plane.could_need(gauge.table.bits, @along, apart) { break }
+    gauge.measure(@points, i)
+    gauge.measure(@points, j)
+    if gauge.compare(i, j) is some(answer) { return answer }
+  }
+
+  // If these two aren't level, the pattern has finer detail than the gauges show.
+  answer = @plane.precedence(@along, apart)
+  bits = 2 * @gauges[@gauges.size - 1].table.bits
+  if answer != :level and @plane.could_need(bits, @along, apart) {
+    table = Table(@plane.relation.order, @plane.degree(), bits)
+    @gauges.push(@plane.gauge(@along, table, @points.size))
+  }
+
+  answer
+}
+
+// A dot product of whole vectors is 0, or else no smaller than about 2^-(degree * their bits). So
+// short ones are spared the very fine gauges that a few others may have called for.
+fn Plane.could_need(self, bits: Size, along: Point, apart: Point) -> Bool {
+  bits / 2 <= @degree() * (along.numerator_bits() + apart.numerator_bits())
+}
+
+// Measures points with one table of cosines, and keeps their brackets.
+data Gauge { ruler: Ruler, table: Table, brackets: List<Bracket?> }
+
+fn Plane.gauge(self, along: Point, take table: Table, count: Size) -> Gauge {
+  Gauge { ruler: @ruler(along, table), table, brackets: List.filled_by(count, _ => none) }
+}
+
+fn Gauge.measure(edit self, points: [Point], at: Size) {
+  if @brackets[at] is none { @brackets[at] = @ruler.bracket(@table, points[at]) }
+}
+
+// Returns none unless both points have been measured, and there's a gap between their brackets.
+inline fn Gauge.compare(self, i: Size, j: Size) -> Precedence? {
+  if @brackets[i] is some(first) and @brackets[j] is some(second) {
+    if first.high.compare(second.low) < 0 { return :before }
+    if second.high.compare(first.low) < 0 { return :after }
+  }
+
+  none
 }
 
 // A direction, with its coordinates from cosines of `bits` bits, less the last `dropped` of those.
@@ -78,19 +140,19 @@ fn Plane.ruler(self, take along: Point, table: Table) -> Ruler {
 // than `high + 1`.
 data Bracket { low: Integer, high: Integer }
 
-fn Plane.bracket(self, ruler: Ruler, table: Table, point: Point) -> Bracket {
-  proved require is_true_ruler(ruler, @table)
+fn Ruler.bracket(self, table: Table, point: Point) -> Bracket {
+  proved require is_true_ruler(self, table)
 
-  claim surrounds(result, @table, ruler.along, point)
+  claim surrounds(result, table, @along, point)
 
   (x, y) = (estimate_along(:x, point, table), estimate_along(:y, point, table))
-  (dot, denominator) = (ruler.x.mul(x).add(ruler.y.mul(y)), point.denominator())
+  (dot, denominator) = (@x.mul(x).add(@y.mul(y)), point.denominator())
   bracket = Bracket {
     low: floor_div(dot.value.sub(dot.error), denominator),
     high: floor_div(dot.value.add(dot.error), denominator),
   }
 
-  proof bracket_holds(bracket, @table, ruler, point, x, y)
+  proof bracket_holds(bracket, table, self, point, x, y)
   bracket
 }
 
@@ -100,26 +162,4 @@ fn floor_div(number: Integer, denominator: Integer) -> Integer {
   claim is_floor(result.value(), number.value(), denominator.value())
 
   (number.div_rem_floor(denominator) else panic("a denominator isn't 0")).quotient
-}
-
-fn Plane.compare_bracketed(
-  self,
-  along: Point,
-  p: Point,
-  q: Point,
-  around_p: Bracket,
-  around_q: Bracket,
-) -> Precedence {
-  require along.order == @order(), along.is_whole(), p.order == @order(), q.order == @order()
-
-  spec is_sound = surrounds(around_p, @table, along, p) and surrounds(around_q, @table, along, q)
-  claim if is_sound and p.heading_to(q) returns apart { @is_precedence(along, apart, result) } by {
-    if p.heading_to(q) returns apart {
-      brackets_decide(self, along, p, q, apart, around_p, around_q)
-    }
-  }
-
-  if around_p.high.compare(around_q.low) < 0 { return :before }
-  if around_q.high.compare(around_p.low) < 0 { return :after }
-  @precedence(along, p.heading_to(q))
 }
