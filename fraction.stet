@@ -51,7 +51,8 @@ pub fn Fraction.new(
       == value_at(amounts, k) * result.denominator.value()
   }
 
-  common = common_factor(amounts, gcd(bound, denominator))
+  common =
+    common_factor(amounts, if bound.is_zero() { denominator } else { gcd(bound, denominator) })
   (tops, bottom) = (divided(amounts, common), exact_quotient(denominator, common))
   proof no_factor_is_left(amounts, denominator.value(), common.value(), tops, bottom.value())
   Fraction { amounts: tops, denominator: bottom }
