@@ -12,38 +12,65 @@ inline fn Plane.is_long(self, point: Point) -> Bool {
 }
 
 // This is true of every plane, but that isn't proved, and lowest terms are proved in every order.
-fn Plane.closes_turn(self) -> Bool { @redirect(@unit(-1), direction => 1 + direction) == @unit(0) }
+fn Plane.closes_turn(self) -> Bool {
+  claim if result { steps_follow_on(self) }
+
+  last = @unit(-1)
+  if @redirect(last, direction => 1 + direction) != @unit(0) { return false }
+  proof closed_turn_follows_on(self, last)
+  true
+}
 
 // A turn can be undone, so nothing cancels.
 inline fn Plane.rotation_bound(self, point: Point) -> Coefficient {
+  claim result.value() == 0 or result.value() == 1 and steps_follow_on(self)
+
   Coefficient(if @is_long(point) and @closes_turn() { 1 } else { 0 })
 }
 
 // A reflection undoes itself. That isn't proved, so it's tried.
 inline fn Plane.reflection_bound(self, point: Point, turn: Size, image: Point) -> Coefficient {
-  is_undone =
-    @is_long(point) and @redirect(image, direction => turn - direction) == point.numerator()
-  Coefficient(if is_undone { 1 } else { 0 })
+  proved require point.order == @order(), image.order == @order()
+
+  claim image.cancels_within(point.parts(), result.value())
+
+  if not @is_long(point) { return Coefficient(0) }
+  if @redirect(image, direction => turn - direction) != point.numerator() { return Coefficient(0) }
+  proof way_back_is_bound(point, image, 1, 1, (i, k) => @step(turn - i, k))
+  Coefficient(1)
 }
 
 // Multiplying by the short side's inverse gives back the long side, so all that can cancel is the
 // denominators of those two short points.
-inline fn Plane.product_bound(self, a: Point, b: Point) -> Coefficient {
-  if @dwarfs(a, b) and @quotient(@unit(0), b) is some(inverse) {
+inline fn Plane.product_bound(self, a: Point, b: Point, top: ProofOnly<Point>) -> Coefficient {
+  proved require a.order == @order(), b.order == @order(), is_product(self, a, b, top)
+
+  claim top.cancels_within(a.parts() * b.parts(), result.value())
+
+  if @short_inverse(b, beside: a) is some(inverse) {
+    proof product_cancels_within(self, a, b, inverse, top)
     return b.common_denominator(inverse)
   }
 
-  if @dwarfs(b, a) and @quotient(@unit(0), a) is some(inverse) {
+  if @short_inverse(a, beside: b) is some(inverse) {
+    proof products_commute(self, a, b)
+    proof product_cancels_within(self, b, a, inverse, top)
     return a.common_denominator(inverse)
   }
 
   Coefficient(0)
 }
 
-// Returns true if searching the first point's denominator would take longer than inverting the
-// second.
-inline fn Plane.dwarfs(self, long: Point, short: Point) -> Bool {
-  @is_long(long) and @is_worth_inverting(short, long.denominator_bits())
+// Returns a point's inverse, if finding it is quicker than searching the other one's denominator.
+inline fn Plane.short_inverse(self, point: Point, beside: Point) -> Point? {
+  proved require point.order == @order()
+
+  claim if result is some(inverse) {
+    steps_follow_on(self) and is_inverse(self, inverse, point) and not point.is_origin()
+  }
+
+  is_quicker = @is_long(beside) and @is_worth_inverting(point, beside.denominator_bits())
+  if is_quicker and @closes_turn() { @quotient(@unit(0), point) } else { none }
 }
 
 fn Plane.is_worth_inverting(self, point: Point, searched_bits: Int) -> Bool {

@@ -79,24 +79,38 @@ spec fn Plane.coordinate_has_sign(self, point: Point, axis: Axis, bits: Size, si
   }
 }
 
-// The dot product of two vectors, which is positive if `b` leads forward along `a`.
-spec fn true_dot(a: Point, b: Point, truth: Truth) -> Int {
-  true_coordinate(a, :x, truth) * true_coordinate(b, :x, truth)
-    + true_coordinate(a, :y, truth) * true_coordinate(b, :y, truth)
+// The dot product of two vectors, which is positive if `b` leads forward along `a`. Each may be
+// measured by a table of its own.
+spec fn true_dot(a: Point, a_truth: Truth, b: Point, b_truth: Truth) -> Int {
+  true_coordinate(a, :x, a_truth) * true_coordinate(b, :x, b_truth)
+    + true_coordinate(a, :y, a_truth) * true_coordinate(b, :y, b_truth)
 }
 
-// Some table leaves no doubt that the dot product has this sign, whether that's worked out from the
+// Some tables leave no doubt that the dot product has this sign, whether that's worked out from the
 // vectors' coordinates or as the x of one exact point.
 spec fn Plane.leads(self, a: Point, b: Point, sign: Int) -> Bool {
-  @dot_has_sign(a, b, rough.bits, sign)
-    or @dot_has_sign(a, b, @table.bits, sign)
-    or any bits: Size { @coordinate_has_sign(@leveled(a, b), :x, bits, sign) }
+  (any a_bits: Size {
+    any b_bits: Size { @dot_has_sign(a, a_bits, b, b_bits, sign) }
+  }) or any bits: Size { @coordinate_has_sign(@leveled(a, b), :x, bits, sign) }
 }
 
-spec fn Plane.dot_has_sign(self, a: Point, b: Point, bits: Size, sign: Int) -> Bool {
-  @table_at(bits) is some(table) and every truth: Truth {
-    if table.allows(truth) { sign * true_dot(a, b, truth) > 0 }
-  }
+spec fn Plane.dot_has_sign(
+  self,
+  a: Point,
+  a_bits: Size,
+  b: Point,
+  b_bits: Size,
+  sign: Int,
+) -> Bool {
+  @table_at(a_bits) is some(a_table)
+    and @table_at(b_bits) is some(b_table)
+    and every a_truth: Truth {
+      every b_truth: Truth {
+        if a_table.allows(a_truth) and b_table.allows(b_truth) {
+          sign * true_dot(a, a_truth, b, b_truth) > 0
+        }
+      }
+    }
 }
 
 // The answer is right for two points, if `apart` leads from the first to the second.

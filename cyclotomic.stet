@@ -18,7 +18,7 @@ part crossings
 part grid
 part certainty
 part proofs/motions
-part proofs/errors
+part proofs/errors, proofs/undoing
 part proofs/precedence, proofs/turns, proofs/quotients, proofs/cells, proofs/shifts
 
 import big { Integer }
@@ -26,13 +26,14 @@ import ./coefficient { Coefficient, value_at, zeros }
 import ./columns
 import ./cosines { Table, Truth, entry_at, table_of }
 import ./estimate { Estimate }
+import ./fraction { Factor, divides }
 import ./packed { Directions, Lanes, lane_at, lane_count }
 import ./point { equal_exactly_when_amounts_are }
 import ./relation { Relation }
 import ./rough { WordTable }
 import ./sums {
   convolution, error_is_bounded, in_proportion, is_within, linear, only_term, ratios_chain, regroup,
-  same_terms, size_of, sum_below, zeros_add_nothing,
+  same_terms, size_of, sum_below, weighted_sums_add, zeros_add_nothing,
 }
 
 pub type Order = relation.Order
@@ -174,7 +175,9 @@ pub fn Plane.mul(self, a: Point, b: Point) -> Point {
   }
 
   if a.is_whole() and b.is_whole() { return @numerator_product(a, b) }
-  @numerator_product(a, b).over(a.common_denominator(b), bound: @product_bound(a, b))
+  top = @numerator_product(a, b)
+  bound = @product_bound(a, b, proof_only(top))
+  top.over(a.common_denominator(b), bound)
 }
 
 fn Plane.numerator_product(self, a: Point, b: Point) -> Point {
@@ -239,10 +242,13 @@ pub fn Plane.rotate(self, point: Point, steps: Int) -> Point {
   }
 
   moved = @redirect(point, direction => turn + direction)
+  proof turn_cancels_nothing(self, point, turn, moved)
   moved.over(point.stored_denominator(), bound: @rotation_bound(point))
 }
 
 pub fn Plane.rotate_about(self, center: Point, point: Point, steps: Int) -> Point {
+  require center.order == @order(), point.order == @order()
+
   claim result.order == @order()
   claim every k in 0..@degree() {
     is_offset(result, center, k, @turned(point.sub(center), steps, k), point.sub(center).parts())
@@ -254,13 +260,41 @@ pub fn Plane.rotate_about(self, center: Point, point: Point, steps: Int) -> Poin
   if @is_long(center)
       and 2 * point.denominator_bits() < center.denominator_bits()
       and @closes_turn() {
-    chord = @mul(@unit(steps).sub(@unit(0)), arm)
-    return point.add(chord)
+    return @moved_by_chord(center, point, arm, steps)
   }
 
   moved = @rotate(arm, steps)
   end = moved.add(center)
   proof adds_offset(end, center, moved, k => @turned(arm, steps, k), arm.parts())
+  end
+}
+
+// The same as `rotate_about`, by adding the chord that the arm sweeps.
+fn Plane.moved_by_chord(self, center: Point, point: Point, arm: Point, steps: Int) -> Point {
+  proved require steps_follow_on(self), center.parts() > 1, arm.order == @order()
+  proved require every k in 0..@degree() {
+    arm.has_ratio(
+      k,
+      point.amount(k) * center.parts() - center.amount(k) * point.parts(),
+      point.parts() * center.parts(),
+    )
+  }
+
+  claim result.order == @order()
+  claim every k in 0..@degree() {
+    is_offset(result, center, k, @turned(arm, steps, k), arm.parts())
+  }
+
+  unit_chord = @unit(steps).sub(@unit(0))
+  chord = @mul(unit_chord, arm)
+  end = chord.add(point)
+  prove every k in 0..@degree() {
+    is_offset(end, center, k, @turned(arm, steps, k), arm.parts())
+  } by {
+    chord_scales(self, unit_chord, steps, arm, k)
+    chord_ends_turn(center, point, arm, chord, end, k, @turned(arm, steps, k))
+  }
+
   end
 }
 

@@ -19,14 +19,24 @@ pub fn Plane.div(self, a: Point, b: Point) -> Point? {
     }
   }
 
-  if not @dwarfs(a, b) { return @quotient(a, b) }
-  inverse = try @quotient(@unit(0), b)
+  inverse = @short_inverse(b, beside: a) else return @quotient(a, b)
   top = @numerator_product(a, inverse)
-  top.over(a.common_denominator(inverse), bound: inverse.common_denominator(b))
+  proof products_commute(self, b, inverse)
+  proof product_cancels_within(self, a, inverse, b, top)
+  spec product = top
+  ratio = top.over(a.common_denominator(inverse), bound: inverse.common_denominator(b))
+  proof inverse_divides(self, a, b, inverse, product, ratio)
+  ratio
 }
 
 // The same, with no bound on what cancels.
 fn Plane.quotient(self, a: Point, b: Point) -> Point? {
+  proved require a.order == @order(), b.order == @order()
+
+  claim (result is none) == b.is_origin()
+  claim if result is some(quotient) { quotient.order == @order() }
+  claim if steps_follow_on(self) and result is some(quotient) { is_quotient(self, a, b, quotient) }
+
   // A factor that stayed in the divisor would be raised to the power of the plane's degree.
   (factor, divisor) = try b.factored()
   spec rest = divisor

@@ -46,6 +46,8 @@ pub fn Estimate.mul(self, other: Estimate) -> Estimate {
 
 // Divides by 2^bits. The value and the error each lose less than 1 to rounding.
 pub fn Estimate.shr(self, bits: Size) -> Estimate {
+  claim result.is_shortened(self, bits)
+
   Estimate { value: @value.shr(bits), error: @error.shr(bits).add_int(2) }
 }
 
@@ -54,29 +56,48 @@ pub spec fn Estimate.spread_with(self, other: Estimate) -> Int {
   spread(@value.value(), @error.value(), other.value.value(), other.error.value())
 }
 
-// If two estimates cover `x` and `y` over a denominator, their product covers that of the
-// fractions.
+pub spec fn Estimate.allows(self, numerator: Int, denominator: Int) -> Bool {
+  is_within(numerator, denominator, @value.value(), @error.value())
+}
+
+// This estimate, times 2^bits, takes in all of the other.
+pub spec fn Estimate.is_shortened(self, other: Estimate, bits: Int) -> Bool {
+  (@value.value() - @error.value()) * big.power(2, bits)
+      <= other.value.value() - other.error.value()
+    and other.value.value() + other.error.value()
+      <= (@value.value() + @error.value()) * big.power(2, bits)
+}
+
+internal proof fn Estimate.still_allows(
+  self,
+  other: Estimate,
+  bits: Int,
+  x: Int,
+  denominator: Int,
+) {
+  require @is_shortened(other, bits), denominator > 0, other.allows(x, denominator)
+
+  claim @allows(x, denominator * big.power(2, bits))
+}
+
+// If two estimates cover `x / m` and `y / n`, their product covers that of the fractions.
 internal proof fn Estimate.product_is_covered(
   self,
   other: Estimate,
   x: Int,
+  m: Int,
   y: Int,
-  denominator: Int,
+  n: Int,
 ) {
-  require denominator > 0, is_within(x, denominator, @value.value(), @error.value())
-  require is_within(y, denominator, other.value.value(), other.error.value())
+  require m > 0, n > 0, @allows(x, m), other.allows(y, n)
 
-  claim is_within(
-    x * y,
-    denominator * denominator,
-    @value.value() * other.value.value(),
-    @spread_with(other),
-  )
+  claim is_within(x * y, m * n, @value.value() * other.value.value(), @spread_with(other))
 
   product_error(
     x,
+    m,
     y,
-    denominator,
+    n,
     @value.value(),
     @error.value(),
     other.value.value(),

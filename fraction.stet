@@ -3,6 +3,7 @@
 part proofs/factors
 
 import ./coefficient { Coefficient, value_at }
+import ./sums { sum_below }
 
 pub type Fraction { pub readonly amounts: List<Coefficient>, pub readonly denominator: Coefficient }
   claim @denominator.value() > 0, is_in_lowest_terms(@amounts, @denominator.value())
@@ -118,7 +119,7 @@ inline fn exact_quotient(number: Coefficient, factor: Coefficient) -> Coefficien
 }
 
 // What divides both `a` and `b` is just what divides both `c` and `d`.
-spec fn have_same_factors(a: Int, b: Int, c: Int, d: Int) -> Bool {
+pub spec fn have_same_factors(a: Int, b: Int, c: Int, d: Int) -> Bool {
   every factor: Factor {
     (divides(factor.value, a) and divides(factor.value, b))
       == (divides(factor.value, c) and divides(factor.value, d))

@@ -50,10 +50,16 @@ pub fn Plane.sorted_along(self, from: Point, to: Point, points: [Point]) -> List
 // What a sort has measured of its points. The first gauge has the plane's own cosines, and each
 // later one has twice as many bits as the last.
 type Survey { plane: read Plane, along: Point, points: [Point], gauges: List<Gauge> }
+  claim is_whole_in(@plane, @along), every point in @points { point.order == @plane.order() }
+  claim every gauge in @gauges {
+    gauge.is_for(@plane, @along) and identical(gauge.points, @points)
+  }
 
 fn Survey.new(plane: Plane, take along: Point, points: [Point]) -> Survey {
-  var gauge = plane.gauge(along, plane.table, points.size)
-  for at in 0..points.size { gauge.measure(points, at) }
+  proved require is_whole_in(plane, along), every point in points { point.order == plane.order() }
+
+  var gauge = plane.gauge(along, plane.table, points)
+  for at in 0..points.size { gauge.measure(at) }
   Survey { plane, along, points, gauges: [gauge] }
 }
 
@@ -64,15 +70,19 @@ fn Survey.compare(edit self, i: Size, j: Size) -> Precedence {
   }
 
   for gauge in @gauges {
-    if gauge.compare(i, j) is some(answer) { return answer }
+    answer = gauge.compare(i, j) else continue
+    proof gauge_is_right(@plane, gauge, i, j, answer)
+    return answer
   }
 
   apart = @points[i].heading_to(@points[j])
   for edit gauge in @gauges[1..] {
     if not @plane.could_need(gauge.table.bits, @along, apart) { break }
-    gauge.measure(@points, i)
-    gauge.measure(@points, j)
-    if gauge.compare(i, j) is some(answer) { return answer }
+    gauge.measure(i)
+    gauge.measure(j)
+    answer = gauge.compare(i, j) else continue
+    proof gauge_is_right(@plane, gauge, i, j, answer)
+    return answer
   }
 
   // If these two aren't level, the pattern has finer detail than the gauges show.
@@ -80,7 +90,7 @@ fn Survey.compare(edit self, i: Size, j: Size) -> Precedence {
   bits = 2 * @gauges[@gauges.size - 1].table.bits
   if answer != :level and @plane.could_need(bits, @along, apart) {
     table = Table(@plane.relation.order, @plane.degree(), bits)
-    @gauges.push(@plane.gauge(@along, table, @points.size))
+    @gauges.push(@plane.gauge(@along, table, @points))
   }
 
   answer
@@ -93,18 +103,36 @@ fn Plane.could_need(self, bits: Size, along: Point, apart: Point) -> Bool {
 }
 
 // Measures points with one table of cosines, and keeps their brackets.
-data Gauge { ruler: Ruler, table: Table, brackets: List<Bracket?> }
+type Gauge { ruler: Ruler, table: Table, points: [Point], brackets: List<Bracket?> }
+  claim is_true_ruler(@ruler), @brackets.size == @points.size
+  claim every at in 0..@points.size {
+    if @brackets[at] is some(bracket) { surrounds(bracket, @table, @ruler, @points[at]) }
+  }
 
-fn Plane.gauge(self, along: Point, take table: Table, count: Size) -> Gauge {
-  Gauge { ruler: @ruler(along, table), table, brackets: List.filled_by(count, _ => none) }
+fn Plane.gauge(self, along: Point, take table: Table, points: [Point]) -> Gauge {
+  from points
+  proved require @has_table(table)
+
+  claim result.is_for(self, along), identical(result.points, points)
+
+  Gauge {
+    ruler: @ruler(along, table),
+    table,
+    points,
+    brackets: List.filled_by(points.size, _ => none),
+  }
 }
 
-fn Gauge.measure(edit self, points: [Point], at: Size) {
-  if @brackets[at] is none { @brackets[at] = @ruler.bracket(@table, points[at]) }
+fn Gauge.measure(edit self, at: Size) {
+  if @brackets[at] is none { @brackets[at] = @ruler.bracket(@table, @points[at]) }
 }
 
 // Returns none unless both points have been measured, and there's a gap between their brackets.
 inline fn Gauge.compare(self, i: Size, j: Size) -> Precedence? {
+  claim if result is some(answer) {
+    answer == :before and @has_gap(i, j) or answer == :after and @has_gap(j, i)
+  }
+
   if @brackets[i] is some(first) and @brackets[j] is some(second) {
     if first.high.compare(second.low) < 0 { return :before }
     if second.high.compare(first.low) < 0 { return :after }
@@ -113,27 +141,48 @@ inline fn Gauge.compare(self, i: Size, j: Size) -> Precedence? {
   none
 }
 
-// A direction, with its coordinates from cosines of `bits` bits, less the last `dropped` of those.
-data Ruler { along: Point, x: Estimate, y: Estimate, bits: Size, dropped: Size }
+// A direction's coordinates, as some table gives them, without their last `dropped` bits.
+data Ruler {
+  x: Estimate,
+  y: Estimate,
+  dropped: Size,
+  along: ProofOnly<Point>,
+  table: ProofOnly<Table>,
+}
 
 // Measures a direction to about as many good bits as the table has, however short it is. It mustn't
 // be the origin.
-fn Plane.ruler(self, take along: Point, table: Table) -> Ruler {
-  claim identical(result.along, old along), is_true_ruler(result, @table)
+fn Plane.ruler(self, along: Point, table: Table) -> Ruler {
+  proved require @has_table(table)
+
+  claim identical(result.along, along), @has_table(result.table), is_true_ruler(result)
 
   var bits = table.bits, x = estimate_along(:x, along, table), y = estimate_along(:y, along, table)
+  var source: ProofOnly<Table> = proof_only(table)
 
   // allow(may-not-terminate): a coordinate isn't 0, so it grows with the bits while the error stays.
   while not x.is_good_to(table.bits / 2) and not y.is_good_to(table.bits / 2) {
+    invariant @has_table(source), covers(x, source, along, :x), covers(y, source, along, :y)
+
     bits = 2 * max(bits, x.error.magnitude.bit_length())
     finer = Table(@relation.order, @degree(), bits)
     (x, y) = (estimate_along(:x, along, finer), estimate_along(:y, along, finer))
+    source = proof_only(finer)
   }
 
   // More bits than the points are measured to would only slow down each one's product.
   length = max(x.value.magnitude.bit_length(), y.value.magnitude.bit_length())
   dropped = max(length - table.bits, 0)
-  Ruler { along, x: x.shr(dropped), y: y.shr(dropped), bits, dropped }
+  ruler = Ruler {
+    x: x.shr(dropped),
+    y: y.shr(dropped),
+    dropped,
+    along: proof_only(along),
+    table: source,
+  }
+
+  proof shortened_ruler_is_true(ruler, x, y)
+  ruler
 }
 
 // Bounds on a point's dot product with a direction, in fixed point. It's at least `low`, and less
@@ -141,9 +190,9 @@ fn Plane.ruler(self, take along: Point, table: Table) -> Ruler {
 data Bracket { low: Integer, high: Integer }
 
 fn Ruler.bracket(self, table: Table, point: Point) -> Bracket {
-  proved require is_true_ruler(self, table)
+  proved require is_true_ruler(self)
 
-  claim surrounds(result, table, @along, point)
+  claim surrounds(result, table, self, point)
 
   (x, y) = (estimate_along(:x, point, table), estimate_along(:y, point, table))
   (dot, denominator) = (@x.mul(x).add(@y.mul(y)), point.denominator())

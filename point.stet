@@ -1,8 +1,10 @@
 // How a point is stored, and the arithmetic that needs nothing from its plane.
 
+part proofs/sharing
+
 import big { Integer }
 import ./coefficient { Coefficient, value_at }
-import ./fraction { Factor, Fraction, divides }
+import ./fraction { Factor, Fraction, divides, divides_combination }
 import ./packed { Lanes, lane_count }
 import ./relation { degree_of }
 
@@ -97,17 +99,15 @@ internal inline fn Point.with_words(self, words: [Int; lane_count]) -> Point {
   Point.from_reduced(@order, words[..@degree].map(word => Coefficient(word)))
 }
 
-// The factor divides every coefficient.
-internal spec fn Point.has_factor(self, factor: Int) -> Bool {
-  every k in 0..@count() { divides(factor, @amount(k)) }
+// The factor would cancel, if the coefficients were put over this denominator.
+internal spec fn Point.cancels(self, factor: Int, denominator: Int) -> Bool {
+  divides(factor, denominator) and every k in 0..@count() { divides(factor, @amount(k)) }
 }
 
-// Whatever would cancel, if the coefficients were put over this denominator, divides `bound`.
+// Whatever would cancel divides `bound`.
 internal spec fn Point.cancels_within(self, denominator: Int, bound: Int) -> Bool {
   every factor: Factor {
-    if divides(factor.value, denominator) and @has_factor(factor.value) {
-      divides(factor.value, bound)
-    }
+    if @cancels(factor.value, denominator) { divides(factor.value, bound) }
   }
 }
 
@@ -206,7 +206,11 @@ internal fn Point.numerator(self) -> Point {
   claim result.order == @order, result.parts() == 1
   claim every k in 0..@count() { result.amount(k) == @amount(k) }
 
-  if @form is :fraction(ratio) { Point.from_reduced(@order, ratio.value.amounts) } else { self }
+  if @form is :fraction(ratio) {
+    Point.from_reduced(@order, copy ratio.value.amounts)
+  } else {
+    self
+  }
 }
 
 pub fn Point.is_origin(self) -> Bool {
@@ -266,6 +270,7 @@ inline fn Point.add_fraction(self, other: Point, sign: Int) -> Point {
 
   shared = fraction.gcd(@stored_denominator(), other.stored_denominator())
   top = @cross_multiplied(other, sign)
+  proof sum_cancels_within(self, other, sign, top, shared.value())
   top.over(@common_denominator(other), bound: shared.mul(shared))
 }
 
@@ -317,7 +322,9 @@ pub fn Point.scale(self, factor: Int) -> Point {
     return @with_words(packed.words_by(k => Int(lanes[k]) * small))
   }
 
-  @numerator_times(Coefficient(factor)).over(@stored_denominator(), bound: Coefficient(factor))
+  top = @numerator_times(Coefficient(factor))
+  proof multiple_cancels_within(self, factor, top)
+  top.over(@stored_denominator(), bound: Coefficient(factor))
 }
 
 fn Point.numerator_times(self, factor: Coefficient) -> Point {

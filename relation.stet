@@ -4,10 +4,13 @@
 // of steps is a polynomial in z. The cyclotomic polynomial is the smallest one that z makes 0. So
 // two sums end at the same place exactly when they leave the same remainder on division by it.
 
-part proofs/reduction
+part proofs/reduction, proofs/closing
 
 import ./coefficient { Coefficient, value_at, zeros }
-import ./sums { one_term_differs, only_term, same_terms, sum_below }
+import ./sums {
+  in_proportion, one_term_differs, only_term, same_terms, sum_below, weighted_sums_add,
+  zeros_add_nothing,
+}
 
 // The number of equal parts in a turn. A point keeps it in 32 bits.
 pub type Order = Int where 1 <= it < 1 << 32

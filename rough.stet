@@ -132,8 +132,8 @@ pub proof fn answer_holds_within_errors(
     if is_left { ax * by - ay * bx > 0 } else { ax * by - ay * bx < 0 }
   }
 
-  product_error(ax, by, denominator, a.x, a.error, b.y, b.error)
-  product_error(ay, bx, denominator, a.y, a.error, b.x, b.error)
+  product_error(ax, denominator, by, denominator, a.x, a.error, b.y, b.error)
+  product_error(ay, denominator, bx, denominator, a.y, a.error, b.x, b.error)
   cross = a.x * b.y - a.y * b.x
   error = spread(a.x, a.error, b.y, b.error) + spread(a.y, a.error, b.x, b.error)
   prove if is_left_turn(a, b) is some(is_left) {

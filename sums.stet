@@ -151,23 +151,22 @@ proof fn product_size(a: Int, a_limit: Int, b: Int, b_limit: Int) {
 
 pub proof fn product_error(
   x: Int,
+  m: Int,
   y: Int,
-  denominator: Int,
+  n: Int,
   a: Int,
   a_error: Int,
   b: Int,
   b_error: Int,
 ) {
-  require denominator > 0,
-    is_within(x, denominator, a, a_error),
-    is_within(y, denominator, b, b_error)
+  require m > 0, n > 0, is_within(x, m, a, a_error), is_within(y, n, b, b_error)
 
-  claim is_within(x * y, denominator * denominator, a * b, spread(a, a_error, b, b_error))
+  claim is_within(x * y, m * n, a * b, spread(a, a_error, b, b_error))
 
-  (x_off, y_off) = (x - denominator * a, y - denominator * b)
-  product_size(x_off, denominator * a_error, denominator * b, denominator * size_of(b))
-  product_size(y_off, denominator * b_error, denominator * a, denominator * size_of(a))
-  product_size(x_off, denominator * a_error, y_off, denominator * b_error)
+  (x_off, y_off) = (x - m * a, y - n * b)
+  product_size(x_off, m * a_error, n * b, n * size_of(b))
+  product_size(y_off, n * b_error, m * a, m * size_of(a))
+  product_size(x_off, m * a_error, y_off, n * b_error)
 }
 
 proof fn swap_order(
@@ -224,4 +223,25 @@ pub proof fn ratios_chain(a: Int, b: Int, c: Int, d: Int, e: Int, f: Int) {
   require a * d == c * b, c * f == e * d, d != 0
 
   claim a * f == e * b
+}
+
+// If `total` is `f` plus a multiple of `g`, the same goes for their weighted sums.
+pub proof fn weighted_sums_add(
+  count: Int,
+  total: fn(Int) -> Int,
+  f: fn(Int) -> Int,
+  factor: Int,
+  g: fn(Int) -> Int,
+  weight: fn(Int) -> Int,
+) {
+  require every i in 0..count { total(i) == f(i) + factor * g(i) }
+  decreases max(count, 0)
+
+  claim sum_below(count, i => total(i) * weight(i))
+    == sum_below(count, i => f(i) * weight(i)) + factor * sum_below(count, i => g(i) * weight(i))
+
+  if count <= 0 { return }
+  last = count - 1
+  weighted_sums_add(last, total, f, factor, g, weight)
+  prove total(last) * weight(last) == f(last) * weight(last) + factor * (g(last) * weight(last))
 }

@@ -83,3 +83,101 @@ proof fn nothing_smaller_clears(number: Int, ratio: Fraction) {
 
   multiple_is_divided(quotient, number, parts)
 }
+
+pub proof fn divides_combination(factor: Int, a: Int, x: Int, b: Int, y: Int, total: Int) {
+  require divides(factor, x), divides(factor, y), total == a * x + b * y
+
+  claim divides(factor, total)
+
+  if factor > 0 {
+    multiple_is_divided(factor, a * x.floor_div(factor) + b * y.floor_div(factor), total)
+  }
+}
+
+pub proof fn divides_weighted_sum(
+  factor: Int,
+  count: Int,
+  amount: fn(Int) -> Int,
+  weight: fn(Int) -> Int,
+) {
+  require every i in 0..count { divides(factor, amount(i)) }
+  decreases max(count, 0)
+
+  claim divides(factor, sum_below(count, i => amount(i) * weight(i)))
+
+  if count <= 0 { return }
+  last = count - 1
+  divides_weighted_sum(factor, last, amount, weight)
+  earlier = sum_below(last, i => amount(i) * weight(i))
+  divides_combination(
+    factor,
+    1,
+    earlier,
+    weight(last),
+    amount(last),
+    earlier + amount(last) * weight(last),
+  )
+}
+
+// If a factor divides a multiple of each number, it divides that multiple of their greatest common
+// one. Taking remainders leads there from any other `number` of which that's true.
+proof fn divides_times_greatest(
+  factor: Int,
+  times: Int,
+  common: Int,
+  amounts: [Coefficient],
+  start: Int,
+  number: Int,
+) {
+  require is_greatest(common, amounts, start), divides(factor, times * start)
+  require every k in 0..amounts.size { divides(factor, times * amounts[k].value()) }
+  require number > 0, divides(factor, times * number)
+  decreases number
+
+  claim divides(factor, times * common)
+
+  prove every k in -1..amounts.size {
+    divides(factor, times * common)
+      or divides(number, if k < 0 { start } else { amounts[k].value() })
+  } by {
+    other = if k < 0 { start } else { amounts[k].value() }
+    rest = other.floor_mod(number)
+    divides_combination(
+      factor,
+      1,
+      times * other,
+      -other.floor_div(number),
+      times * number,
+      times * rest,
+    )
+    if rest > 0 {
+      divides_times_greatest(factor, times, common, amounts, start, rest)
+    }
+  }
+
+  if divides_all(Factor { value: number }.value, amounts, start) {
+    prove divides(number, common)
+    divides_combination(factor, common.floor_div(number), times * number, 0, 0, times * common)
+  }
+}
+
+// Nothing cancels from a fraction, so what cancels once it's expanded divides what expanded it.
+pub proof fn only_expansion_cancels(ratio: Fraction, factor: Int, times: Int) {
+  require divides(factor, times * ratio.denominator.value())
+  require every k in 0..ratio.amounts.size { divides(factor, times * ratio.amounts[k].value()) }
+
+  claim divides(factor, times)
+
+  parts = ratio.denominator.value()
+  prove is_greatest(1, ratio.amounts, parts)
+  divides_times_greatest(factor, times, 1, ratio.amounts, parts, parts)
+}
+
+pub proof fn divides_times_gcd(factor: Int, times: Int, common: Int, a: Coefficient, b: Int) {
+  require have_same_factors(common, 0, a.value(), b), b > 0
+  require divides(factor, times * a.value()), divides(factor, times * b)
+
+  claim divides(factor, times * common)
+
+  divides_times_greatest(factor, times, common, [a], b, b)
+}

@@ -14,28 +14,83 @@ proof fn first_look_is_right(
   require holds(a, table, along), holds(b, table, apart)
 
   claim if rough.is_left_turn(a, b.quarter_turned()) is some(is_forward) {
-    plane.dot_has_sign(along, apart, rough.bits, if is_forward { 1 } else { -1 })
+    plane.dot_has_sign(along, rough.bits, apart, rough.bits, if is_forward { 1 } else { -1 })
   }
 
   if rough.is_left_turn(a, b.quarter_turned()) is some(is_forward) {
-    prove every truth: Truth {
-      if table.allows(truth) {
-        if is_forward {
-          true_dot(along, apart, truth) > 0
-        } else {
-          true_dot(along, apart, truth) < 0
+    sign = if is_forward { 1 } else { -1 }
+    prove every first: Truth {
+      every second: Truth {
+        if table.allows(first) and table.allows(second) {
+          sign * true_dot(along, first, apart, second) > 0
         }
       }
     } by {
-      (ax, ay) = (true_coordinate(along, :x, truth), true_coordinate(along, :y, truth))
-      (bx, by) = (true_coordinate(apart, :x, truth), true_coordinate(apart, :y, truth))
-      rough.answer_holds_within_errors(a, b.quarter_turned(), ax, ay, -by, bx, truth.denominator)
+      (ax, ay) = (true_coordinate(along, :x, first), true_coordinate(along, :y, first))
+      (bx, by) = (true_coordinate(apart, :x, second), true_coordinate(apart, :y, second))
+      rough_dot_holds(a, b, ax, ay, first.denominator, bx, by, second.denominator)
     }
   }
 }
 
-spec fn is_true_ruler(ruler: Ruler, table: Table) -> Bool {
-  covers(ruler.x, table, ruler.along, :x) and covers(ruler.y, table, ruler.along, :y)
+proof fn rough_dot_holds(
+  a: rough.Vector,
+  b: rough.Vector,
+  ax: Int,
+  ay: Int,
+  m: Int,
+  bx: Int,
+  by: Int,
+  n: Int,
+) {
+  require m > 0, n > 0, a.allows(ax, ay, m), b.allows(bx, by, n)
+
+  claim if rough.is_left_turn(a, b.quarter_turned()) is some(is_forward) {
+    if is_forward { ax * bx + ay * by > 0 } else { ax * bx + ay * by < 0 }
+  }
+
+  prove a.allows(ax * n, ay * n, m * n)
+  prove b.quarter_turned().allows(-by * m, bx * m, m * n)
+
+  rough.answer_holds_within_errors(a, b.quarter_turned(), ax * n, ay * n, -by * m, bx * m, m * n)
+  prove ax * n * (bx * m) - ay * n * (-by * m) == m * n * (ax * bx + ay * by)
+}
+
+spec fn Ruler.scale(self, truth: Truth) -> Int { truth.denominator * big.power(2, @dropped) }
+
+spec fn Ruler.allows(self, truth: Truth) -> Bool {
+  @x.allows(true_coordinate(@along, :x, truth), @scale(truth))
+    and @y.allows(true_coordinate(@along, :y, truth), @scale(truth))
+}
+
+spec fn is_true_ruler(ruler: Ruler) -> Bool {
+  every truth: Truth {
+    if ruler.table.allows(truth) { ruler.allows(truth) }
+  }
+}
+
+proof fn shortened_ruler_is_true(ruler: Ruler, x: Estimate, y: Estimate) {
+  require covers(x, ruler.table, ruler.along, :x), covers(y, ruler.table, ruler.along, :y)
+  require ruler.x.is_shortened(x, ruler.dropped), ruler.y.is_shortened(y, ruler.dropped)
+
+  claim is_true_ruler(ruler)
+
+  prove every truth: Truth {
+    if ruler.table.allows(truth) { ruler.allows(truth) }
+  } by {
+    ruler.x.still_allows(
+      x,
+      ruler.dropped,
+      true_coordinate(ruler.along, :x, truth),
+      truth.denominator,
+    )
+    ruler.y.still_allows(
+      y,
+      ruler.dropped,
+      true_coordinate(ruler.along, :y, truth),
+      truth.denominator,
+    )
+  }
 }
 
 spec fn is_floor(floor: Int, top: Int, bottom: Int) -> Bool {
@@ -47,15 +102,21 @@ spec fn Bracket.allows(self, top: Int, scale: Int, parts: Int) -> Bool {
   scale * (@low.value() * parts) <= top < scale * ((@high.value() + 1) * parts)
 }
 
-spec fn surrounds(bracket: Bracket, table: Table, along: Point, point: Point) -> Bool {
+spec fn Bracket.holds(self, ruler: Ruler, first: Truth, point: Point, second: Truth) -> Bool {
+  @allows(
+    true_dot(ruler.along, first, point, second),
+    ruler.scale(first) * second.denominator,
+    point.parts(),
+  )
+}
+
+spec fn surrounds(bracket: Bracket, table: Table, ruler: Ruler, point: Point) -> Bool {
   opaque
-  every truth: Truth {
-    if table.allows(truth) {
-      bracket.allows(
-        true_dot(along, point, truth),
-        truth.denominator * truth.denominator,
-        point.parts(),
-      )
+  every first: Truth {
+    every second: Truth {
+      if ruler.table.allows(first) and table.allows(second) {
+        bracket.holds(ruler, first, point, second)
+      }
     }
   }
 }
@@ -71,35 +132,47 @@ proof fn bracket_holds(
   spec value = ruler.x.value.value() * x.value.value() + ruler.y.value.value() * y.value.value()
   spec error = ruler.x.spread_with(x) + ruler.y.spread_with(y)
 
-  require is_true_ruler(ruler, table), covers(x, table, point, :x), covers(y, table, point, :y)
+  require is_true_ruler(ruler), covers(x, table, point, :x), covers(y, table, point, :y)
   require is_floor(bracket.low.value(), value - error, point.parts())
   require is_floor(bracket.high.value(), value + error, point.parts())
 
-  claim surrounds(bracket, table, ruler.along, point)
+  claim surrounds(bracket, table, ruler, point)
 
-  prove every truth: Truth {
-    if table.allows(truth) {
-      bracket.allows(
-        true_dot(ruler.along, point, truth),
-        truth.denominator * truth.denominator,
-        point.parts(),
-      )
+  prove every first: Truth {
+    every second: Truth {
+      if ruler.table.allows(first) and table.allows(second) {
+        bracket.holds(ruler, first, point, second)
+      }
     }
   } by {
-    along = ruler.along
-    ruler.x.product_is_covered(
-      x,
-      true_coordinate(along, :x, truth),
-      true_coordinate(point, :x, truth),
-      truth.denominator,
-    )
-    ruler.y.product_is_covered(
-      y,
-      true_coordinate(along, :y, truth),
-      true_coordinate(point, :y, truth),
-      truth.denominator,
+    (ax, ay) = (true_coordinate(ruler.along, :x, first), true_coordinate(ruler.along, :y, first))
+    (bx, by) = (true_coordinate(point, :x, second), true_coordinate(point, :y, second))
+    ruler.x.product_is_covered(x, ax, ruler.scale(first), bx, second.denominator)
+    ruler.y.product_is_covered(y, ay, ruler.scale(first), by, second.denominator)
+    floors_enclose(
+      bracket,
+      ax * bx + ay * by,
+      ruler.scale(first) * second.denominator,
+      point.parts(),
+      value,
+      error,
     )
   }
+}
+
+proof fn floors_enclose(
+  bracket: Bracket,
+  top: Int,
+  scale: Int,
+  parts: Int,
+  value: Int,
+  error: Int,
+) {
+  require scale > 0, is_within(top, scale, value, error)
+  require is_floor(bracket.low.value(), value - error, parts)
+  require is_floor(bracket.high.value(), value + error, parts)
+
+  claim bracket.allows(top, scale, parts)
 }
 
 proof fn gap_orders(first: Bracket, second: Bracket, scale: Int, a: Int, b: Int, c: Int, d: Int) {
@@ -135,11 +208,18 @@ proof fn heading_is_linear(heading: Point, p: Point, q: Point, weight: fn(Int) -
   )
 }
 
-proof fn dot_is_linear(along: Point, heading: Point, p: Point, q: Point, truth: Truth) {
+proof fn dot_is_linear(
+  along: Point,
+  first: Truth,
+  heading: Point,
+  p: Point,
+  q: Point,
+  truth: Truth,
+) {
   require is_heading(heading, p, q)
 
-  claim true_dot(along, heading, truth)
-    == true_dot(along, q, truth) * p.parts() - true_dot(along, p, truth) * q.parts()
+  claim true_dot(along, first, heading, truth)
+    == true_dot(along, first, q, truth) * p.parts() - true_dot(along, first, p, truth) * q.parts()
 
   heading_is_linear(heading, p, q, k => truth.cosine(k))
   heading_is_linear(heading, p, q, k => truth.sine(k))
@@ -148,43 +228,73 @@ proof fn dot_is_linear(along: Point, heading: Point, p: Point, q: Point, truth: 
       == true_coordinate(q, axis, truth) * p.parts() - true_coordinate(p, axis, truth) * q.parts()
   }
 
-  (x, y) = (true_coordinate(along, :x, truth), true_coordinate(along, :y, truth))
+  (x, y) = (true_coordinate(along, :x, first), true_coordinate(along, :y, first))
   prove x * true_coordinate(heading, :x, truth)
     == x * true_coordinate(q, :x, truth) * p.parts() - x * true_coordinate(p, :x, truth) * q.parts()
   prove y * true_coordinate(heading, :y, truth)
     == y * true_coordinate(q, :y, truth) * p.parts() - y * true_coordinate(p, :y, truth) * q.parts()
 }
 
-proof fn brackets_decide(
-  plane: Plane,
-  along: Point,
-  p: Point,
-  q: Point,
-  apart: Point,
-  around_p: Bracket,
-  around_q: Bracket,
-) {
-  spec is_before = around_p.high.value() < around_q.low.value()
-  spec is_after = around_q.high.value() < around_p.low.value()
-  spec is_sound =
-    surrounds(around_p, plane.table, along, p) and surrounds(around_q, plane.table, along, q)
+spec fn Plane.has_table(self, table: Table) -> Bool { identical(@table_at(table.bits), table) }
 
-  require is_heading(apart, p, q)
+// The gauge measures along this direction, with this plane's cosines.
+spec fn Gauge.is_for(self, plane: Plane, along: Point) -> Bool {
+  identical(@ruler.along, along) and plane.has_table(@ruler.table) and plane.has_table(@table)
+}
 
-  claim if is_sound and is_before { plane.is_precedence(along, apart, :before) }
-  claim if is_sound and is_after { plane.is_precedence(along, apart, :after) }
+proof fn brackets_decide(plane: Plane, gauge: Gauge, i: Size, j: Size, apart: Point) {
+  require gauge.is_for(plane, gauge.ruler.along), i < gauge.points.size, j < gauge.points.size
+  require is_heading(apart, gauge.points[i], gauge.points[j])
 
-  if not is_sound { return }
-  prove every truth: Truth {
-    if plane.table.allows(truth) {
-      (not is_before or true_dot(along, apart, truth) > 0)
-        and (not is_after or true_dot(along, apart, truth) < 0)
+  claim if gauge.has_gap(i, j) { plane.is_precedence(gauge.ruler.along, apart, :before) }
+  claim if gauge.has_gap(j, i) { plane.is_precedence(gauge.ruler.along, apart, :after) }
+
+  around_p = gauge.brackets[i] else return
+  around_q = gauge.brackets[j] else return
+  (ruler, along, p, q) = (gauge.ruler, gauge.ruler.along, gauge.points[i], gauge.points[j])
+  (is_before, is_after) = (gauge.has_gap(i, j), gauge.has_gap(j, i))
+  prove surrounds(around_p, gauge.table, ruler, p) and surrounds(around_q, gauge.table, ruler, q)
+  prove every first: Truth {
+    every second: Truth {
+      if ruler.table.allows(first) and gauge.table.allows(second) {
+        (not is_before or true_dot(along, first, apart, second) > 0)
+          and (not is_after or true_dot(along, first, apart, second) < 0)
+      }
     }
   } by {
-    (at_p, at_q) = (true_dot(along, p, truth), true_dot(along, q, truth))
-    scale = truth.denominator * truth.denominator
-    dot_is_linear(along, apart, p, q, truth)
+    (at_p, at_q) = (true_dot(along, first, p, second), true_dot(along, first, q, second))
+    scale = ruler.scale(first) * second.denominator
+    dot_is_linear(along, first, apart, p, q, second)
     gap_orders(around_p, around_q, scale, at_p, p.parts(), at_q, q.parts())
     gap_orders(around_q, around_p, scale, at_q, q.parts(), at_p, p.parts())
+  }
+
+  prove if is_before {
+    plane.dot_has_sign(along, ruler.table.bits, apart, gauge.table.bits, 1)
+  }
+
+  prove if is_after {
+    plane.dot_has_sign(along, ruler.table.bits, apart, gauge.table.bits, -1)
+  }
+}
+
+// Both points have been measured, and the first one's bracket ends before the second one's begins.
+spec fn Gauge.has_gap(self, i: Int, j: Int) -> Bool {
+  @brackets.get(i) is some(some(first))
+    and @brackets.get(j) is some(some(second))
+    and first.high.value() < second.low.value()
+}
+
+proof fn gauge_is_right(plane: Plane, gauge: Gauge, i: Size, j: Size, answer: Precedence) {
+  require gauge.is_for(plane, gauge.ruler.along), i < gauge.points.size, j < gauge.points.size
+  require gauge.points[i].order == gauge.points[j].order
+  require answer == :before and gauge.has_gap(i, j) or answer == :after and gauge.has_gap(j, i)
+
+  claim if gauge.points[i].heading_to(gauge.points[j]) returns apart {
+    plane.is_precedence(gauge.ruler.along, apart, answer)
+  }
+
+  if gauge.points[i].heading_to(gauge.points[j]) returns apart {
+    brackets_decide(plane, gauge, i, j, apart)
   }
 }

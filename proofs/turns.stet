@@ -152,3 +152,76 @@ internal proof fn turns_add_up(
     prove middle.has_ratio(k, plane.turned(start, first, k), start.parts())
   }
 }
+
+// Multiplying an arm by the chord of a unit circle's turn gives the chord of its own.
+proof fn chord_scales(plane: Plane, unit_chord: Point, steps: Int, arm: Point, k: Int) {
+  require steps_follow_on(plane), unit_chord.order == plane.order(), arm.order == plane.order()
+  require every i in 0..plane.degree() {
+    unit_chord.amount(i) == plane.step(steps, i) - plane.step(0, i)
+  }
+
+  require 0 <= k < plane.degree()
+
+  claim plane.product(unit_chord, arm, k) == plane.turned(arm, steps, k) - arm.amount(k)
+
+  degree = plane.degree()
+  prove every j in 0..degree {
+    plane.turned(unit_chord, j, k) == plane.step(steps + j, k) - plane.step(j, k)
+  } by {
+    any_step_turns(plane, steps, j, k)
+    any_step_turns(plane, 0, j, k)
+    weighted_sums_add(
+      degree,
+      i => unit_chord.amount(i),
+      i => plane.step(steps, i),
+      -1,
+      i => plane.step(0, i),
+      i => plane.step(j + i, k),
+    )
+  }
+
+  products_commute(plane, unit_chord, arm)
+  whole_turn_changes_nothing(plane, arm, 0)
+  linear(
+    degree,
+    j => arm.amount(j) * plane.step(steps + j, k),
+    -1,
+    j => arm.amount(j) * plane.step(0 + j, k),
+  )
+  same_terms(
+    degree,
+    j => arm.amount(j) * plane.turned(unit_chord, j, k),
+    j => arm.amount(j) * plane.step(steps + j, k) + -1 * (arm.amount(j) * plane.step(0 + j, k)),
+  )
+}
+
+// point + (turned arm - arm) = center + turned arm.
+proof fn chord_ends_turn(
+  center: Point,
+  point: Point,
+  arm: Point,
+  chord: Point,
+  end: Point,
+  k: Int,
+  turned: Int,
+) {
+  spec arm_top = point.amount(k) * center.parts() - center.amount(k) * point.parts()
+
+  require center.parts() > 1, arm.has_ratio(k, arm_top, point.parts() * center.parts())
+  require chord.has_ratio(k, turned - arm.amount(k), arm.parts())
+  require is_offset(end, point, k, chord.amount(k), chord.parts())
+
+  claim is_offset(end, center, k, turned, arm.parts())
+
+  same_offset(end, point, chord, k, turned - arm.amount(k), arm.parts())
+  from_point = point.amount(k) * arm.parts() + (turned - arm.amount(k)) * point.parts()
+  from_center = center.amount(k) * arm.parts() + turned * center.parts()
+  prove from_point * center.parts() == from_center * point.parts()
+  end.has_equal_ratio(
+    k,
+    from_point,
+    point.parts() * arm.parts(),
+    from_center,
+    center.parts() * arm.parts(),
+  )
+}

@@ -1,0 +1,77 @@
+// Why so little can cancel from a sum or a multiple of points that are in lowest terms.
+
+part of point
+
+internal proof fn Point.only_expansion_cancels(self, factor: Int, times: Int) {
+  require divides(factor, times * @parts())
+  require every k in 0..@count() { divides(factor, times * @amount(k)) }
+
+  claim divides(factor, times)
+
+  if @form is :fraction(ratio) {
+    prove every k in 0..@count() { ratio.value.amounts[k].value() == @amount(k) }
+    fraction.only_expansion_cancels(ratio.value, factor, times)
+  }
+}
+
+proof fn multiple_cancels_within(point: Point, times: Int, top: Point) {
+  require top.order == point.order
+  require every k in 0..point.count() { top.amount(k) == point.amount(k) * times }
+
+  claim top.cancels_within(point.parts(), times)
+
+  prove every factor: Factor {
+    if top.cancels(factor.value, point.parts()) { divides(factor.value, times) }
+  } by {
+    point.only_expansion_cancels(factor.value, times)
+  }
+}
+
+// Multiplying the sum by the second denominator leaves the first point, expanded by its square.
+proof fn sum_cancels_within_square(
+  a: Point,
+  a_sign: Int,
+  b: Point,
+  b_sign: Int,
+  top: Point,
+  factor: Int,
+) {
+  require a.order == b.order, top.order == a.order, a_sign == 1 or a_sign == -1
+  require every k in 0..a.count() {
+    top.amount(k) == a_sign * (a.amount(k) * b.parts()) + b_sign * (b.amount(k) * a.parts())
+  }
+
+  require top.cancels(factor, a.parts() * b.parts())
+
+  claim divides(factor, b.parts() * b.parts())
+
+  (square, both) = (b.parts() * b.parts(), a.parts() * b.parts())
+  divides_combination(factor, b.parts(), both, 0, 0, square * a.parts())
+  prove every k in 0..a.count() { divides(factor, square * a.amount(k)) } by {
+    (x, y) = (a_sign * b.parts(), -a_sign * b_sign * b.amount(k))
+    divides_combination(factor, x, top.amount(k), y, both, square * a.amount(k))
+  }
+
+  a.only_expansion_cancels(factor, square)
+}
+
+proof fn sum_cancels_within(a: Point, b: Point, sign: Int, top: Point, shared: Int) {
+  require a.order == b.order, top.order == a.order, sign == 1 or sign == -1
+  require fraction.have_same_factors(shared, 0, a.parts(), b.parts())
+  require every k in 0..a.count() {
+    top.amount(k) == a.amount(k) * b.parts() + sign * (b.amount(k) * a.parts())
+  }
+
+  claim top.cancels_within(a.parts() * b.parts(), shared * shared)
+
+  first = a.stored_denominator()
+  prove every factor: Factor {
+    if top.cancels(factor.value, a.parts() * b.parts()) { divides(factor.value, shared * shared) }
+  } by {
+    sum_cancels_within_square(a, 1, b, sign, top, factor.value)
+    sum_cancels_within_square(b, sign, a, 1, top, factor.value)
+    fraction.divides_times_gcd(factor.value, a.parts(), shared, first, b.parts())
+    fraction.divides_times_gcd(factor.value, b.parts(), shared, first, b.parts())
+    fraction.divides_times_gcd(factor.value, shared, shared, first, b.parts())
+  }
+}
