@@ -47,6 +47,7 @@ inline fn Plane.product_bound(self, a: Point, b: Point, top: ProofOnly<Point>) -
 
   claim top.cancels_within(a.parts() * b.parts(), result.value())
 
+  // Either side may be the short one, and the same lemma serves for both.
   if @short_inverse(b, beside: a) is some(inverse) {
     proof product_cancels_within(self, a, b, inverse, top)
     return b.common_denominator(inverse)

@@ -65,6 +65,7 @@ fn Plane.rationalized(self, take dividend: Point, take divisor: Point) -> (Point
   var top = dividend, bottom = divisor
   primes = relation.distinct_primes(@relation.degree)
   for base in 2..@order() {
+    // Both are multiplied by the same points, so their ratio stays.
     invariant is_same_ratio(self, a, b, top, bottom)
 
     if base.gcd(@order()) != 1 { continue }

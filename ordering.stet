@@ -162,6 +162,7 @@ fn Plane.ruler(self, along: Point, table: Table) -> Ruler {
 
   // allow(may-not-terminate): a coordinate isn't 0, so it grows with the bits while the error stays.
   while not x.is_good_to(table.bits / 2) and not y.is_good_to(table.bits / 2) {
+    // The estimates are always those of the latest table.
     invariant @has_table(source), covers(x, source, along, :x), covers(y, source, along, :y)
 
     bits = 2 * max(bits, x.error.magnitude.bit_length())

@@ -9,7 +9,6 @@ part proofs/reduction, proofs/closing
 import ./coefficient { Coefficient, value_at, zeros }
 import ./sums {
   in_proportion, one_term_differs, only_term, same_terms, sum_below, weighted_sums_add,
-  zeros_add_nothing,
 }
 
 // The number of equal parts in a turn. A point keeps it in 32 bits.

@@ -7,16 +7,6 @@ pub spec fn Relation.next_step(self, direction: Int, k: Int) -> Int {
   sum_below(@degree, i => @step(direction, i) * @step(1 + i, k))
 }
 
-pub proof fn is_next_step(relation: Relation, direction: Int, k: Int, term: fn(Int) -> Int) {
-  require every i in 0..relation.degree {
-    term(i) == relation.step(direction, i) * relation.step(1 + i, k)
-  }
-
-  claim sum_below(relation.degree, term) == relation.next_step(direction, k)
-
-  same_terms(relation.degree, term, i => relation.step(direction, i) * relation.step(1 + i, k))
-}
-
 proof fn remainder_shifts(relation: Relation, exponent: Int, k: Int) {
   require exponent >= 0
   decreases (exponent, relation.terms.size + 1)
@@ -37,11 +27,6 @@ proof fn remainder_shifts(relation: Relation, exponent: Int, k: Int) {
 
   (count, shift) = (relation.terms.size, exponent - relation.degree)
   terms_shift(relation, count, shift, k)
-  same_terms(
-    relation.degree,
-    i => relation.remainder(exponent, i) * relation.remainder(1 + i, k),
-    i => relation.replaced(count, shift, i) * relation.remainder(1 + i, k),
-  )
 }
 
 proof fn terms_shift(relation: Relation, count: Int, shift: Int, k: Int) {
@@ -53,14 +38,7 @@ proof fn terms_shift(relation: Relation, count: Int, shift: Int, k: Int) {
     i => relation.replaced(count, shift, i) * relation.remainder(1 + i, k),
   ) == relation.replaced(count, shift + 1, k)
 
-  if count == 0 {
-    zeros_add_nothing(
-      0,
-      relation.degree,
-      i => relation.replaced(count, shift, i) * relation.remainder(1 + i, k),
-    )
-    return
-  }
+  if count == 0 { return }
 
   last = count - 1
   (exponent, amount) = (shift + relation.terms[last].direction, relation.terms[last].amount.value())
@@ -109,18 +87,9 @@ proof fn remainder_turns(relation: Relation, exponent: Int, k: Int) {
 
   claim turned_remainder(relation, exponent, k) == relation.remainder(exponent + 1, k)
 
-  prove every i in 0..relation.span - 1 {
-    relation.step(1 + i, k) == relation.remainder(1 + i, k)
-  } by {
-    step_is_remainder(relation, 1 + i, 1 + i, 1)
-  }
+  prove every i in 0..relation.span - 1 { relation.step(1 + i, k) == relation.remainder(1 + i, k) }
 
   remainder_shifts(relation, exponent, k)
-  same_terms(
-    relation.degree,
-    i => relation.remainder(exponent, i) * relation.step(1 + i, k),
-    i => relation.remainder(exponent, i) * relation.remainder(1 + i, k),
-  )
 }
 
 pub proof fn last_step_settles_all(relation: Relation, direction: Int, k: Int) {
@@ -133,17 +102,9 @@ pub proof fn last_step_settles_all(relation: Relation, direction: Int, k: Int) {
   (exponent, sign) = if direction < span { (direction, 1) } else { (direction - span, -1) }
   step_is_remainder(relation, direction, exponent, sign)
   if exponent < span - 1 {
-    step_is_remainder(relation, direction + 1, exponent + 1, sign)
     remainder_turns(relation, exponent, k)
     return
   }
 
   step_is_remainder(relation, -1, exponent, if relation.order == span { 1 } else { -1 })
-  step_is_remainder(relation, 0, 0, 1)
-  step_is_remainder(
-    relation,
-    direction + 1,
-    0,
-    if direction + 1 == relation.order { 1 } else { -1 },
-  )
 }

@@ -88,10 +88,6 @@ pub proof fn divides_combination(factor: Int, a: Int, x: Int, b: Int, y: Int, to
   require divides(factor, x), divides(factor, y), total == a * x + b * y
 
   claim divides(factor, total)
-
-  if factor > 0 {
-    multiple_is_divided(factor, a * x.floor_div(factor) + b * y.floor_div(factor), total)
-  }
 }
 
 pub proof fn divides_weighted_sum(
@@ -169,7 +165,6 @@ pub proof fn only_expansion_cancels(ratio: Fraction, factor: Int, times: Int) {
   claim divides(factor, times)
 
   parts = ratio.denominator.value()
-  prove is_greatest(1, ratio.amounts, parts)
   divides_times_greatest(factor, times, 1, ratio.amounts, parts, parts)
 }
 

@@ -49,11 +49,7 @@ proof fn rough_dot_holds(
     if is_forward { ax * bx + ay * by > 0 } else { ax * bx + ay * by < 0 }
   }
 
-  prove a.allows(ax * n, ay * n, m * n)
-  prove b.quarter_turned().allows(-by * m, bx * m, m * n)
-
   rough.answer_holds_within_errors(a, b.quarter_turned(), ax * n, ay * n, -by * m, bx * m, m * n)
-  prove ax * n * (bx * m) - ay * n * (-by * m) == m * n * (ax * bx + ay * by)
 }
 
 spec fn Ruler.scale(self, truth: Truth) -> Int { truth.denominator * big.power(2, @dropped) }
@@ -78,18 +74,10 @@ proof fn shortened_ruler_is_true(ruler: Ruler, x: Estimate, y: Estimate) {
   prove every truth: Truth {
     if ruler.table.allows(truth) { ruler.allows(truth) }
   } by {
-    ruler.x.still_allows(
-      x,
-      ruler.dropped,
-      true_coordinate(ruler.along, :x, truth),
-      truth.denominator,
-    )
-    ruler.y.still_allows(
-      y,
-      ruler.dropped,
-      true_coordinate(ruler.along, :y, truth),
-      truth.denominator,
-    )
+    // Both coordinates are divided by the same power of 2, so the direction stays.
+    (along, dropped) = (ruler.along, ruler.dropped)
+    ruler.x.still_allows(x, dropped, true_coordinate(along, :x, truth), truth.denominator)
+    ruler.y.still_allows(y, dropped, true_coordinate(along, :y, truth), truth.denominator)
   }
 }
 
@@ -269,6 +257,7 @@ proof fn brackets_decide(plane: Plane, gauge: Gauge, i: Size, j: Size, apart: Po
     gap_orders(around_q, around_p, scale, at_q, q.parts(), at_p, p.parts())
   }
 
+  // These name the two tables that leave no doubt.
   prove if is_before {
     plane.dot_has_sign(along, ruler.table.bits, apart, gauge.table.bits, 1)
   }

@@ -8,10 +8,7 @@ internal proof fn Point.only_expansion_cancels(self, factor: Int, times: Int) {
 
   claim divides(factor, times)
 
-  if @form is :fraction(ratio) {
-    prove every k in 0..@count() { ratio.value.amounts[k].value() == @amount(k) }
-    fraction.only_expansion_cancels(ratio.value, factor, times)
-  }
+  if @form is :fraction(ratio) { fraction.only_expansion_cancels(ratio.value, factor, times) }
 }
 
 proof fn multiple_cancels_within(point: Point, times: Int, top: Point) {
@@ -47,10 +44,7 @@ proof fn sum_cancels_within_square(
 
   (square, both) = (b.parts() * b.parts(), a.parts() * b.parts())
   divides_combination(factor, b.parts(), both, 0, 0, square * a.parts())
-  prove every k in 0..a.count() { divides(factor, square * a.amount(k)) } by {
-    (x, y) = (a_sign * b.parts(), -a_sign * b_sign * b.amount(k))
-    divides_combination(factor, x, top.amount(k), y, both, square * a.amount(k))
-  }
+  prove every k in 0..a.count() { divides(factor, square * a.amount(k)) }
 
   a.only_expansion_cancels(factor, square)
 }
@@ -70,6 +64,9 @@ proof fn sum_cancels_within(a: Point, b: Point, sign: Int, top: Point, shared: I
   } by {
     sum_cancels_within_square(a, 1, b, sign, top, factor.value)
     sum_cancels_within_square(b, sign, a, 1, top, factor.value)
+
+    // It divides any product of two of the denominators, so each can be replaced by what they
+    // share.
     fraction.divides_times_gcd(factor.value, a.parts(), shared, first, b.parts())
     fraction.divides_times_gcd(factor.value, b.parts(), shared, first, b.parts())
     fraction.divides_times_gcd(factor.value, shared, shared, first, b.parts())

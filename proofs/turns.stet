@@ -182,12 +182,6 @@ proof fn chord_scales(plane: Plane, unit_chord: Point, steps: Int, arm: Point, k
 
   products_commute(plane, unit_chord, arm)
   whole_turn_changes_nothing(plane, arm, 0)
-  linear(
-    degree,
-    j => arm.amount(j) * plane.step(steps + j, k),
-    -1,
-    j => arm.amount(j) * plane.step(0 + j, k),
-  )
   same_terms(
     degree,
     j => arm.amount(j) * plane.turned(unit_chord, j, k),
@@ -213,10 +207,8 @@ proof fn chord_ends_turn(
 
   claim is_offset(end, center, k, turned, arm.parts())
 
-  same_offset(end, point, chord, k, turned - arm.amount(k), arm.parts())
   from_point = point.amount(k) * arm.parts() + (turned - arm.amount(k)) * point.parts()
   from_center = center.amount(k) * arm.parts() + turned * center.parts()
-  prove from_point * center.parts() == from_center * point.parts()
   end.has_equal_ratio(
     k,
     from_point,

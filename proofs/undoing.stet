@@ -31,27 +31,12 @@ proof fn way_back_is_bound(
       )
     }
 
-    fraction.divides_combination(
-      factor.value,
-      spare,
-      point.parts() * parts,
-      0,
-      0,
-      times * point.parts(),
-    )
     point.only_expansion_cancels(factor.value, times)
   }
 }
 
 proof fn turned_step_is_next(plane: Plane, direction: Int, k: Int) {
   claim turned_step(plane, direction, 1, k) == plane.relation.next_step(direction, k)
-
-  relation.is_next_step(
-    plane.relation,
-    direction,
-    k,
-    i => plane.step(direction, i) * plane.step(1 + i, k),
-  )
 }
 
 proof fn closed_turn_follows_on(plane: Plane, last: Point) {
@@ -67,7 +52,6 @@ proof fn closed_turn_follows_on(plane: Plane, last: Point) {
       turned_step(plane, direction, 1, k) == plane.step(direction + 1, k)
     } by {
       turned_step_is_next(plane, -1, k)
-      turned_step_is_next(plane, direction, k)
       relation.last_step_settles_all(plane.relation, direction, k)
     }
   }
