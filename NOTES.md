@@ -1,10 +1,10 @@
 # Notes
 
 ## Open questions about the spec
-None.
+- Does reflecting a short point about a long center count as combining a long point with a short one? It takes the center's difference from its own image, and anything can cancel from that. So it's counted as two long points, and may be slow.
 
 ## Rules that must always hold
-1. Two points of a plane are `==` exactly when they're at the same place, whether they were reached by steps, by division or as a crossing.
+1. Two points of a plane are `==` exactly when they're at the same place, whether they were reached by steps, by division or as a crossing. They're in lowest terms, however long the run of arithmetic that reached them.
 2. A full turn, made of any smaller rotations, gives back the coefficients and the denominator that it started with.
 3. No coefficient or denominator is ever rounded or wrapped, however large it grows.
 4. Adding, multiplying, rotating and reflecting move a point to where geometry says.
@@ -18,6 +18,7 @@ None.
 12. A plane never changes, and keeps no finer cosines than it was made with.
 13. Points that are in one cell of a grid get equal keys, and points in different cells don't, however close to an edge or far from the origin they are.
 14. Adding one width eastward to a point adds one to its column, and leaves its row alone.
+15. A sort gives the same order, with level points as they were, whatever the direction's length or the pattern's scale.
 
 ## Other rules
 - The stored form is the amounts of directions 0 to `degree - 1`, over one positive denominator, in lowest terms. So it matches the remainder that a computer algebra system gives on division by the cyclotomic polynomial.

@@ -93,7 +93,7 @@ Direction 0 is east, directions count counterclockwise, and y points up. Any Int
 
 A `Cell` has a `column` and a `row`, which are big integers, and it can be the key of a Map or a Set. Cell (0, 0) has its southwest corner at the origin. Columns count eastward and rows northward, and a cell includes only its west and south edges.
 
-Points of different orders are never `==`, and combining them panics. To mix sevenths and twelfths, lift both into `Plane(84)`.
+Points of different orders are never `==`, and combining them panics. To mix sevenths and twelfths, lift both into `Plane(84)`. But mix only what you need, since crossings in a large common order are very slow. In order 5,005, which mixes fifths, sevenths, elevenths and thirteenths, a single one took 39 s.
 
 ## Speed
 These are times for one call on whole points with small coefficients, from bench/main.stet on one x86-64 core.
@@ -118,7 +118,7 @@ These are from bench/crossings.stet, on points that are five random steps from t
 | 29 | 10 µs | 14 µs | 15 µs | 400 ns | 210 ns | 8.8 µs | 3.3 µs | 1.5 µs |
 | 360 | 120 µs | 300 µs | 300 µs | 1.2 µs | 610 ns | 150 µs | 15 µs | 16 µs |
 
-Comparing two points with long denominators is slow, so sort by `sorted_along`, which measures each point once. slow/patterns.stet finds 100,000 crossings by trying every pair of straps, and sorts them along each strap. Order 29 is the slowest up to 30.
+Comparing two points with long denominators is slow, so sort by `sorted_along`, which keeps what it measures of each point. slow/patterns.stet finds 100,000 crossings by trying every pair of straps, and sorts them along each strap. Order 29 is the slowest up to 30.
 
 | The straps | Order 7, 12 or 30 | 23 | 29 |
 |-|-|-|-|
@@ -138,15 +138,38 @@ A cell usually takes 1.1 to 1.5 times as long as a position. These are the best 
 | 11 | 2.3 µs | 2.1 µs | 2.3 µs | 2.1 µs |
 | 360 | 22 µs | 19 µs | 160 µs | 110 µs |
 
-A point that's exactly on an edge costs no more. Finer cosines are only computed for one that misses an edge by less than about 2^-256 of its coefficients over its denominator.
+A point that's exactly on an edge costs no more. Finer cosines are only computed for one that misses an edge by less than about 2^-256 of its coefficients over its denominator. That includes nearly every very distant point: some 2^300 steps away, a cell took 26 times as long as a position in order 7, and 43 times in order 360.
 
-Time can grow with the square of the order, even for a point that's a single step. One call of `unit`, `rotate`, `reflect`, `side`, `position` or `cell` can take a tenth of a second at order 30,030, and most of a minute at 255,255. Division and crossings slow down sooner, since their numbers also get longer with the degree: one crossing can take half a second at order 2,310.
+Time can grow with the square of the order, even for a point that's a single step. One call of `unit`, `rotate`, `reflect`, `side`, `position` or `cell` can take a tenth of a second at order 30,030, and most of a minute at 255,255. Division and crossings slow down sooner, since their numbers also get longer with the degree: one crossing can take half a second at order 2,310, and 39 s at 5,005. Memory grows with the order too. The plane of order 10,000,000, with one cell asked of it, took 1.1 GB.
+
+### Long runs of fractions
+A run of arithmetic can make a denominator very long. Adding a short point to such a point, or subtracting one, or multiplying or dividing by one, takes time in proportion to that length. So do scaling, turning and reflecting it. These are from test/runs.stet.
+
+| The run | Order | The longest denominator | Time |
+|-|-|-|-|
+| A spiral: 10,000 products by [0, 999] / 1000 | 12 | 100,000 bits | 0.2 s |
+| A whirl: 10,000 products by [99, 1] / 100, and as many quotients | 12 | 66,000 bits | 0.7 s |
+| Adding up 1,000 crossings, and taking them off again | 29 | 126,000 bits | 1.2 s |
+
+Products and quotients still take up to the square of the degree. In order 29, the whirl's products take 1 to 2 s and its quotients 12 s. In order 360, just 2,000 of its quotients take 7 s.
+
+**Combining two points that are both long takes the square of their length.** In order 12, one sum or product of two points with 10,000 bits each takes up to 3 ms. With 100,000 bits it takes up to 0.3 s, and a quotient takes 2 s. Dividing a short point by a long one is slow in the same way, and so are `reflect_about` with a long center, `lift` of a long point, and `fraction` of long numbers.
+
+### Sorting very small patterns
+`sorted_along` measures a very short direction just once. If the points are too close for the plane's own cosines, it makes finer ones and keeps them until that sort ends, so the time and memory for each point grow with the digits that it takes to tell them apart. These are from test/sorts.stet, which sorts a row of 100,000 points in order 7.
+
+| The points' spacing | The direction's length | Time |
+|-|-|-|
+| 1 | 3e-32 | 0.2 s |
+| 3e-32 | 1 or 3e-32 | 1.5 s |
+
+Level points are compared exactly, a pair at a time, which costs more as the coefficients grow. In order 29, 3,000 points in level groups of 30 take 0.03 s, and 1 s once they and the direction have been shrunk until their coefficients have 500 bits.
 
 ## What's proved, and what isn't
 The proofs are about calls that return, and rely on the claims of `big`, the library of big integers. Two things that they need are only tested: that a plane's polynomial is the cyclotomic one, and that its tables of cosines are right. They also assume a few facts of mathematics, listed below.
 
 **Proved of points,** in every order, at any size, and with or without the heap:
-- Two points are `==` exactly when they have the same order, and each coefficient over the denominator is the same fraction. A point is always in lowest terms, a whole one is packed whenever it can be, and a coefficient is kept in one word whenever it fits.
+- Two points are `==` exactly when they have the same order, and each coefficient over the denominator is the same fraction. A point is always in lowest terms, however long the run of calls that reached it. A whole one is packed whenever it can be, and a coefficient is kept in one word whenever it fits.
 - `add`, `sub` and `scale` are exact in each of those fractions. `coefficients` and `denominator` return them, `origin` has only zeros, and `is_origin` says whether they're all zero.
 - `unit(k)` is the remainder that z^k leaves on division by the plane's polynomial. Whole turns are taken off k first, and in an even order, a half turn counts as a minus sign.
 - `point`, `big_point`, `fraction`, `rotate`, `reflect`, `mul` and `lift` each give the exact sum of such units, with every step moved to its proper direction, over the proper denominator. `rotate_about` and `reflect_about` do the same around their center. `lift` gives none exactly when the order doesn't divide, and moves no point that's lifted into its own plane.
@@ -161,7 +184,7 @@ The proofs are about calls that return, and rely on the claims of `big`, the lib
 **Proved if each cosine and sine is within one unit of its table's last place:**
 - `side` never names the wrong side, however near the line a point is. It says `:collinear` only if the three points are exactly on one line.
 - `compare_along` never puts two points in the wrong order, and says `:level` only if they're exactly level.
-- The same goes for the faster comparison that `sorted_along` uses. That it then returns all the points in order, with level ones as they were, is only tested.
+- The same goes for the faster comparison that `sorted_along` uses, at any scale and along a direction of any length. That it then returns all the points in order, with level ones as they were, is only tested.
 - `position` gives 0.0 for a coordinate that's exactly zero. For any other, it finds the numerator with a relative error under 2^-55. Dividing that by the denominator, and rounding to a float or to none, is only tested.
 - A point is in the cell that `cell` gives, however near an edge it is.
 - Adding one width eastward to a point adds one to its column, and leaves its row alone (proved.stet).
@@ -181,6 +204,7 @@ These proofs use no real numbers. They hold for all fractions that are within on
 - The cosines, against Taylor series and values from mpmath.
 - That `meet_lines` and `meet_segments` miss and invent no meeting, and that a crossing is on both. Lines are compared with Cramer's rule in the plain model, and tried a hair from parallel. Segments are compared with a walk along the first one, for every pair on a small grid, also when it's squashed to a hair, and with the known counts for regular polygons.
 - That division gets its whole number, and that quotients are right beyond order 60. Both are tried in every order up to 130, and in 360 and 2,310.
-- That `side`, `compare_along`, `position` and `cell` end, and that no call panics on good arguments. So it's proved that a point on a line is never called `:left` or `:right`, but only tested that it gets the answer `:collinear`. All four are tried on near misses, `side` and `cell` with coefficients of up to 30,000 bits.
+- That `side`, `compare_along`, `sorted_along`, `position` and `cell` end, and that no call panics on good arguments. So it's proved that a point on a line is never called `:left` or `:right`, but only tested that it gets the answer `:collinear`. All five are tried on near misses, `side` and `cell` with coefficients of up to 30,000 bits.
 - That `cell` recognizes every point that's on an edge, without which it wouldn't end. It's tried on each step of every order up to 130, and on distant corners. Its answers are also compared with the plain model.
 - That `position` is right to the last place, against Taylor series, with coefficients that cancel to hundreds of bits, and down to the smallest float.
+- That long runs and very small sorts are quick. Each one in test/runs.stet and test/sorts.stet has ten seconds.

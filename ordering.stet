@@ -150,8 +150,8 @@ data Ruler {
   table: ProofOnly<Table>,
 }
 
-// Measures a direction to about as many good bits as the table has, however short it is. It mustn't
-// be the origin.
+// Measures a direction to at least half as many good bits as the table has, however short it is. It
+// mustn't be the origin.
 fn Plane.ruler(self, along: Point, table: Table) -> Ruler {
   proved require @has_table(table)
 
