@@ -1,4 +1,4 @@
-// What the scripts in this folder share.
+// What large.stet shares with the timed programs in bench/.
 
 import cyclotomic { Plane, Point }
 import tasks

@@ -1,4 +1,4 @@
-// Runs of calls on a point whose denominator is long. test/runs.stet times them.
+// Runs of calls on a point whose denominator is long. bench/runs.stet times them.
 
 import big { Integer }
 import cyclotomic { Plane, Point }

@@ -1,0 +1,7 @@
+#!/bin/sh
+# The limits on time are for optimized code, and a .stet script in this folder runs a few times slower.
+set -e
+for name in runs sorts; do
+  stet build "bench/$name.stet" -o "tmp/$name"
+  "tmp/$name"
+done
