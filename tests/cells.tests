@@ -1,5 +1,5 @@
 import big { Integer }
-import cyclotomic { Cell, Plane, Point }
+import cyclotomic { Cell, Plane, Point, Position }
 import math { tau }
 import sim
 import tasks
@@ -178,6 +178,14 @@ test "points a hair from a corner are in the four cells around it, however fine 
     expect plane.cell(corner.sub(down), top, bottom) == cell(-5, row)
     expect plane.cell(corner.sub(hair), top, bottom) == cell(-5, row)
   }
+}
+
+test "a fraction nearer than the smallest float has its own cell and side" {
+  plane = Plane(4)
+  point = try plane.fraction(plane.point([-1, 1]).coefficients(), Integer.from_int(10).pow(400))
+  expect plane.position(point) == Position { x: 0.0, y: 0.0 }
+  expect plane.cell(point, 1, 1) == cell(-1, 0)
+  expect plane.side(plane.origin(), plane.point([0, 1]), point) == :left
 }
 
 test "a point beyond the largest float has a cell, and a key of its own" {

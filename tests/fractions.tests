@@ -71,6 +71,15 @@ test "motions of fractions agree with the model" (
   expect is_at(plane, plane.reflect_about(center, a, steps), arm.mirrored().turned(steps).plus(y))
 }
 
+test "a full turn of uneven rotations restores a fraction" {
+  plane = Plane(7)
+  first = plane.rotate(try fraction(plane, [1, 2, 3], 5), 4)
+  expect "{first}" == "[-3, -3, -3, -3, -2, -1] / 5 in 7 directions"
+  second = plane.rotate(first, -2)
+  expect "{second}" == "[0, 0, 1, 2, 3, 0] / 5 in 7 directions"
+  expect "{plane.rotate(second, 5)}" == "[1, 2, 3, 0, 0, 0] / 5 in 7 directions"
+}
+
 test "a lifted fraction agrees with the model" (share: Share) {
   (order, parts) = each((7, 2), (11, 1), (12, 3))
   (point, ratio) = (point_of(Plane(order), share), share.ratio(order))

@@ -128,3 +128,13 @@ test "a plane refuses another plane's point" {
   expect tasks.isolated(() => plane.rotate(stranger, 1)) fails _
   expect tasks.isolated(() => plane.reflect(stranger, 1)) fails _
 }
+
+test "a motion about a center refuses another plane's center or point, even by 0 steps" {
+  sim.allow_panics(2)
+  plane = Plane(12)
+  (own, stranger) = (plane.unit(1), Plane(5).unit(1))
+  (center, point) = each((stranger, own), (own, stranger), (stranger, stranger))
+  steps = each(0, 1)
+  expect tasks.isolated(() => plane.rotate_about(center, point, steps)) fails _
+  expect tasks.isolated(() => plane.reflect_about(center, point, steps)) fails _
+}

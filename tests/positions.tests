@@ -1,6 +1,8 @@
 import big { Integer }
 import cyclotomic { Plane, Point, Position }
 import math { tau }
+import sim
+import tasks
 import ./fractions { point_of }
 import ./model { Amount, OrderChoice, Share, orders, values }
 import ./series { cos_sin }
@@ -144,4 +146,9 @@ test "a point beyond the largest float has no position" {
   expect plane.position(far) == Position { x: F64(2).powi(1023), y: 0.0 }
   expect plane.position(far.scale(2)) is none
   expect plane.position(plane.rotate(far.scale(2), 3)) is none
+}
+
+test "a position can't be asked of another plane's point" {
+  sim.allow_panics(1)
+  expect tasks.isolated(() => Plane(12).position(Plane(5).unit(1))) fails _
 }

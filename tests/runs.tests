@@ -103,3 +103,40 @@ test "a long point can vanish in one call" {
   expect plane.div(long, origin) is none
   expect plane.rotate_about(long, origin, plane.order()) == origin
 }
+
+// Returns 3^1000, and [1, 1] over that.
+fn long_diagonal(plane: Plane) -> (Integer, Point)? {
+  denominator = Integer.from_int(3).pow(1000)
+  (denominator, try plane.fraction(plane.point([1, 1]).coefficients(), denominator))
+}
+
+test "a short point is reflected exactly about a long center" {
+  plane = Plane(4)
+  (denominator, center) = try long_diagonal(plane)
+  expect plane.reflect_about(center, plane.point([1, 2]), 1) == plane.point([2, 1])
+  image = plane.reflect_about(center, plane.point([1, 2]), 0)
+  expect image.coefficients() == [denominator, denominator.mul_int(-2).add_int(2)]
+  expect image.denominator() == denominator
+}
+
+test "two long points add, multiply and divide in lowest terms" {
+  plane = Plane(4)
+  (denominator, long) = try long_diagonal(plane)
+  image = plane.reflect(long, 0)
+  expect "{long.add(image)}" == "[2, 0] / {denominator} in 4 directions"
+  expect "{plane.mul(long, image)}" == "[2, 0] / {denominator.pow(2)} in 4 directions"
+  expect plane.div(long, image) == plane.point([0, 1])
+}
+
+test "a short point can be divided by a long one" {
+  plane = Plane(4)
+  (denominator, long) = try long_diagonal(plane)
+  inverse = try plane.div(plane.point([1]), long)
+  expect "{inverse}" == "[{denominator}, -{denominator}] / 2 in 4 directions"
+}
+
+test "a long point lifts into a multiple of its order, and no other" {
+  (denominator, long) = try long_diagonal(Plane(4))
+  expect "{try Plane(12).lift(long)}" == "[1, 0, 0, 1] / {denominator} in 12 directions"
+  expect Plane(6).lift(long) is none
+}
