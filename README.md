@@ -143,7 +143,7 @@ A point that's exactly on an edge costs no more. Finer cosines are only computed
 Time can grow with the square of the order, even for a point that's a single step. One call of `unit`, `rotate`, `reflect`, `side`, `position` or `cell` can take a tenth of a second at order 30,030, and most of a minute at 255,255. Division and crossings slow down sooner, since their numbers also get longer with the degree: one crossing can take half a second at order 2,310, and 39 s at 5,005. Memory grows with the order too. The plane of order 10,000,000, with one cell asked of it, took 1.1 GB.
 
 ### Long runs of fractions
-A run of arithmetic can make a denominator very long. Adding a short point to such a point, or subtracting one, or multiplying or dividing by one, takes time in proportion to that length. So do scaling, turning and reflecting it. These are from bench/runs.stet.
+A run of arithmetic can make a denominator very long. Adding a short point to such a point, or subtracting one, or multiplying or dividing by one, takes time in proportion to that length. So do scaling, turning and reflecting it. These are from timed/runs.stet.
 
 | The run | Order | The longest denominator | Time |
 |-|-|-|-|
@@ -156,7 +156,7 @@ Products and quotients still take up to the square of the degree. In order 29, t
 **Combining two points that are both long takes the square of their length.** In order 12, one sum or product of two points with 10,000 bits each takes up to 3 ms. With 100,000 bits it takes up to 0.3 s, and a quotient takes 2 s. Dividing a short point by a long one is slow in the same way, and so are `reflect_about` with a long center, `lift` of a long point, and `fraction` of long numbers.
 
 ### Sorting very small patterns
-`sorted_along` measures a very short direction just once. If the points are too close for the plane's own cosines, it makes finer ones and keeps them until that sort ends, so the time and memory for each point grow with the digits that it takes to tell them apart. These are from bench/sorts.stet, which sorts a row of 100,000 points in order 7.
+`sorted_along` measures a very short direction just once. If the points are too close for the plane's own cosines, it makes finer ones and keeps them until that sort ends, so the time and memory for each point grow with the digits that it takes to tell them apart. These are from timed/sorts.stet, which sorts a row of 100,000 points in order 7.
 
 | The points' spacing | The direction's length | Time |
 |-|-|-|
@@ -207,4 +207,4 @@ These proofs use no real numbers. They hold for all fractions that are within on
 - That `side`, `compare_along`, `sorted_along`, `position` and `cell` end, and that no call panics on good arguments. So it's proved that a point on a line is never called `:left` or `:right`, but only tested that it gets the answer `:collinear`. All five are tried on near misses, `side` and `cell` with coefficients of up to 30,000 bits.
 - That `cell` recognizes every point that's on an edge, without which it wouldn't end. It's tried on each step of every order up to 130, and on distant corners. Its answers are also compared with the plain model.
 - That `position` is right to the last place, against Taylor series, with coefficients that cancel to hundreds of bits, and down to the smallest float.
-- That long runs and very small sorts are quick. Each one in bench/runs.stet and bench/sorts.stet has ten seconds, in an optimized build.
+- That long runs and very small sorts are quick. Each one in timed/runs.stet and timed/sorts.stet has ten seconds, in an optimized build.

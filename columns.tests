@@ -1,4 +1,4 @@
-import ./tests/model { Amount, values }
+import ./test/models/model { Amount, values }
 
 fn agrees_with_big(a: [Integer], b: [Integer]) -> Bool {
   var expected = List.filled_by(a.size + b.size - 1, _ => Integer.from_int(0))

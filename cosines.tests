@@ -1,6 +1,6 @@
 import sim
 import tasks
-import ./tests/series { cos_sin }
+import ./test/models/series { cos_sin }
 
 // Compares each entry with the series, which is taken 16 bits further.
 fn is_accurate(order: Order, count: Size, bits: Size) -> Bool {

@@ -1,5 +1,5 @@
 import big { Integer }
-import ./tests/model { Amount, values }
+import ./test/models/model { Amount, values }
 
 fn lowest_terms(amounts: [Int], denominator: Int) -> Text {
   require denominator > 0

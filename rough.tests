@@ -1,4 +1,4 @@
-import ./tests/series { cos_sin }
+import ./test/models/series { cos_sin }
 
 // Returns true if the true end of the amounts is within the vector's error.
 fn covers(vector: Vector, order: Order, amounts: [Int]) -> Bool {

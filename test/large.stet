@@ -1,7 +1,7 @@
 // Runs the package on far larger orders, coefficients and paths than a tiling usually has.
 
 import cyclotomic { Plane }
-import ./checks { check, tiny }
+import ./helpers/checks { check, tiny }
 
 fn timed(label: Str, work: fn()) {
   start = Clock.monotonic()

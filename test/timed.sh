@@ -1,7 +1,8 @@
 #!/bin/sh
-# The limits on time are for optimized code, and a .stet script in this folder runs a few times slower.
+# Runs the checks in timed/. Their limits are for optimized code, and a .stet script in this folder
+# runs a few times slower.
 set -e
 for name in runs sorts; do
-  stet build "bench/$name.stet" -o "tmp/$name"
+  stet build "timed/$name.stet" -o "tmp/$name"
   "tmp/$name"
 done

@@ -1,9 +1,9 @@
-// Runs of calls on a point whose denominator is long. bench/runs.stet times them.
+// Runs of calls on a point whose denominator is long. timed/runs.stet times them.
 
 import big { Integer }
 import cyclotomic { Plane, Point }
 import ./fractions { fraction, is_at }
-import ./model { OrderChoice, Ratio, Walk, orders }
+import ../models/model { OrderChoice, Ratio, Walk, orders }
 
 // With only three short points, a step often undoes an earlier one, so there's a factor to cancel.
 type Pick = Int where 0 <= it < 3

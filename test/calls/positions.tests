@@ -4,8 +4,8 @@ import math { tau }
 import sim
 import tasks
 import ./fractions { point_of }
-import ./model { Amount, OrderChoice, Share, orders, values }
-import ./series { cos_sin }
+import ../models/model { Amount, OrderChoice, Share, orders, values }
+import ../models/series { cos_sin }
 import ./sides { small_negative }
 
 test "whole coordinates are exact" {

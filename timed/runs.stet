@@ -3,7 +3,7 @@
 import big { Integer }
 import cyclotomic { Plane, Point }
 import random
-import /test/checks { check, promptly }
+import /test/helpers/checks { check, promptly }
 
 fn quotient(plane: Plane, a: Point, b: Point) -> Point {
   plane.div(a, b) else panic("no divisor here is the origin")

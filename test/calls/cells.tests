@@ -4,7 +4,7 @@ import math { tau }
 import sim
 import tasks
 import ./fractions { fraction, point_of }
-import ./model { Amount, OrderChoice, Ratio, Share, Walk, orders }
+import ../models/model { Amount, OrderChoice, Ratio, Share, Walk, orders }
 import ./sides { small_negative }
 
 fn cell(column: Int, row: Int) -> Cell {

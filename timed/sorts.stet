@@ -3,7 +3,7 @@
 import big { Integer }
 import cyclotomic { Plane, Point }
 import random
-import /test/checks { check, promptly, tiny }
+import /test/helpers/checks { check, promptly, tiny }
 
 // Shuffles the first multiples of a gap, and sorts them from the origin.
 fn sort_row(plane: Plane, count: Size, gap: Point, to: Point) {

@@ -3,7 +3,7 @@ import cyclotomic { Plane, Position }
 import sim
 import tasks
 import ./fractions { is_at, point_of }
-import ./model { OrderChoice, Share, orders }
+import ../models/model { OrderChoice, Share, orders }
 
 test "a quotient is a point like any other" {
   plane = Plane(4)

@@ -3,7 +3,7 @@ import cyclotomic { Plane }
 import sim
 import tasks
 import ./fractions { fraction, is_at, point_of }
-import ./model { OrderChoice, Ratio, Share, orders }
+import ../models/model { OrderChoice, Ratio, Share, orders }
 import ./sides { small_negative }
 
 test "two diagonals of a dodecagon cross between the whole points" {

@@ -2,7 +2,7 @@ import big { Integer }
 import cyclotomic { Plane }
 import sim
 import tasks
-import ./model { Amount, OrderChoice, Walk, orders, values }
+import ../models/model { Amount, OrderChoice, Walk, orders, values }
 import ./paths { is_end_of }
 
 test "products, rotations and reflections agree with the model" (

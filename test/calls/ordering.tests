@@ -3,7 +3,7 @@ import cyclotomic { Plane, Point, Precedence }
 import sim
 import tasks
 import ./fractions { fraction, point_of }
-import ./model { OrderChoice, Share, orders }
+import ../models/model { OrderChoice, Share, orders }
 import ./sides { small_negative }
 
 test "a point counts where its perpendicular meets the line" {

@@ -1,6 +1,6 @@
 import big { Integer }
 import cyclotomic { Plane, Point }
-import ./model { OrderChoice, Ratio, Share, Walk, orders, values }
+import ../models/model { OrderChoice, Ratio, Share, Walk, orders, values }
 
 pub fn point_of(plane: Plane, share: Share) -> Point {
   plane.fraction(values(share.path), share.denominator()) else panic("a share isn't over 0")

@@ -2,7 +2,7 @@
 
 import big { Integer }
 import cyclotomic { Plane }
-import ./model { Walk }
+import ../models/model { Walk }
 import ./paths { is_end_of }
 
 // Every order whose points can be packed.

@@ -5,8 +5,8 @@ import sim
 import tasks
 import ./fractions { point_of }
 import ./limits { extreme, packed_orders, sizes }
-import ./model { Amount, OrderChoice, Share, Walk, orders, values }
-import ./series { cos_sin }
+import ../models/model { Amount, OrderChoice, Share, Walk, orders, values }
+import ../models/series { cos_sin }
 
 test "left is counterclockwise" {
   plane = Plane(12)

@@ -1,4 +1,4 @@
-// What large.stet shares with the timed programs in bench/.
+// How test/large.stet and the programs in timed/ check an answer, and a limit on time.
 
 import cyclotomic { Plane, Point }
 import tasks

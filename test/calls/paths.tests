@@ -2,7 +2,7 @@ import big { Integer }
 import cyclotomic { Plane, Point }
 import sim
 import tasks
-import ./model { Amount, OrderChoice, Walk, orders, values }
+import ../models/model { Amount, OrderChoice, Walk, orders, values }
 
 test "a heptagon closes on its seventh side, and no sooner" {
   plane = Plane(7)
