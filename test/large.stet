@@ -1,7 +1,8 @@
 // Runs the package on far larger orders, coefficients and paths than a tiling usually has.
 
 import cyclotomic { Plane }
-import ./helpers/checks { check, tiny }
+import ./helpers/checks { check }
+import ./helpers/hairs { tiny }
 
 fn timed(label: Str, work: fn()) {
   start = Clock.monotonic()

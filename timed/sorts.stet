@@ -3,7 +3,8 @@
 import big { Integer }
 import cyclotomic { Plane, Point }
 import random
-import /test/helpers/checks { check, promptly, tiny }
+import /test/helpers/checks { check, promptly }
+import /test/helpers/hairs { tiny }
 
 // Shuffles the first multiples of a gap, and sorts them from the origin.
 fn sort_row(plane: Plane, count: Size, gap: Point, to: Point) {

@@ -3,9 +3,9 @@ import cyclotomic { Cell, Plane, Point, Position }
 import math { tau }
 import sim
 import tasks
-import ./fractions { fraction, point_of }
+import ../helpers/hairs { small_negative }
+import ../helpers/points { fraction, point_of }
 import ../models/model { Amount, OrderChoice, Ratio, Share, Walk, orders }
-import ./sides { small_negative }
 
 fn cell(column: Int, row: Int) -> Cell {
   Cell { column: Integer.from_int(column), row: Integer.from_int(row) }

@@ -2,7 +2,7 @@ import big { Integer }
 import cyclotomic { Plane, Position }
 import sim
 import tasks
-import ./fractions { is_at, point_of }
+import ../helpers/points { is_at, point_of }
 import ../models/model { OrderChoice, Share, orders }
 
 test "a quotient is a point like any other" {

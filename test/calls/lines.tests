@@ -2,9 +2,9 @@ import big { Integer }
 import cyclotomic { Plane }
 import sim
 import tasks
-import ./fractions { fraction, is_at, point_of }
+import ../helpers/hairs { small_negative }
+import ../helpers/points { fraction, is_at, point_of }
 import ../models/model { OrderChoice, Ratio, Share, orders }
-import ./sides { small_negative }
 
 test "two diagonals of a dodecagon cross between the whole points" {
   plane = Plane(12)

@@ -2,8 +2,8 @@ import big { Integer }
 import cyclotomic { Plane }
 import sim
 import tasks
+import ../helpers/points { is_end_of }
 import ../models/model { Amount, OrderChoice, Walk, orders, values }
-import ./paths { is_end_of }
 
 test "products, rotations and reflections agree with the model" (
   choice: OrderChoice,

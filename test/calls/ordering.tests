@@ -2,9 +2,9 @@ import big { Integer }
 import cyclotomic { Plane, Point, Precedence }
 import sim
 import tasks
-import ./fractions { fraction, point_of }
+import ../helpers/hairs { small_negative, tiny }
+import ../helpers/points { fraction, point_of }
 import ../models/model { OrderChoice, Share, orders }
-import ./sides { small_negative }
 
 test "a point counts where its perpendicular meets the line" {
   plane = Plane(7)
@@ -104,8 +104,7 @@ test "so does sorting points that are a hair apart, or along a hair" {
 test "a sort along a hair tells level points from those a far finer hair apart" {
   plane = Plane(7)
   (origin, u) = (plane.origin(), List.filled_by(7, k => plane.unit(k)))
-  var hair = small_negative(plane)
-  for _ in 0..8 { hair = plane.mul(hair, hair) }
+  hair = tiny(plane, 8)
   p = u[1].add(plane.mul(hair, hair))
   points = [p, u[6], u[0], u[1], u[2]]
   expect plane.sorted_along(origin, hair, points) == [u[2], u[6], u[1], p, u[0]]
@@ -118,8 +117,7 @@ type Squarings = Int where 1 <= it <= 8
 type Halvings = Int where 0 <= it <= 1200
 
 fn Zoom.factor(self, plane: Plane) -> Point? {
-  var hair = if plane.order() == 1 { plane.unit(0) } else { small_negative(plane) }
-  for _ in 0..@squarings { hair = plane.mul(hair, hair) }
+  hair = if plane.order() == 1 { plane.unit(0) } else { tiny(plane, @squarings) }
   plane.fraction(hair.coefficients(), Integer.from_int(1).shl(@halvings))
 }
 

@@ -2,6 +2,7 @@ import big { Integer }
 import cyclotomic { Plane, Point }
 import sim
 import tasks
+import ../helpers/points { is_end_of }
 import ../models/model { Amount, OrderChoice, Walk, orders, values }
 
 test "a heptagon closes on its seventh side, and no sooner" {
@@ -81,13 +82,6 @@ test "a detour around a regular polygon changes nothing" (
     for k in 0..sides { walk.step(start + k * (order / sides), side.value()) }
     expect plane.big_point(walk.amounts) == plane.big_point(values(path))
   }
-}
-
-// Checks that a point is where the walk ends, and has the one stored form of that place.
-pub fn is_end_of(plane: Plane, point: Point, walk: Walk) -> Bool {
-  stored = point.coefficients()
-  is_there = Walk.of(plane.order(), stored).ends_with(walk)
-  is_there and stored.size == plane.degree() and point == plane.big_point(walk.amounts)
 }
 
 test "sums, differences and multiples agree with the model" (

@@ -3,10 +3,10 @@ import cyclotomic { Plane, Point, Position }
 import math { tau }
 import sim
 import tasks
-import ./fractions { point_of }
+import ../helpers/hairs { small_negative }
+import ../helpers/points { point_of }
 import ../models/model { Amount, OrderChoice, Share, orders, values }
 import ../models/series { cos_sin }
-import ./sides { small_negative }
 
 test "whole coordinates are exact" {
   plane = Plane(12)

@@ -2,7 +2,7 @@
 
 import big { Integer }
 import cyclotomic { Plane, Point }
-import ./fractions { fraction, is_at }
+import ../helpers/points { fraction, is_at }
 import ../models/model { OrderChoice, Ratio, Walk, orders }
 
 // With only three short points, a step often undoes an earlier one, so there's a factor to cancel.

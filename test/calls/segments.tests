@@ -1,8 +1,8 @@
 import cyclotomic { Plane, Point, SegmentMeeting }
 import sim
 import tasks
-import ./fractions { fraction }
-import ./sides { small_negative }
+import ../helpers/hairs { small_negative, tiny }
+import ../helpers/points { fraction }
 
 // Returns what the segment from [0, 0] to [4, 0] shares with another.
 fn shared_with(plane: Plane, c: [Int], d: [Int]) -> SegmentMeeting {
@@ -126,8 +126,7 @@ test "every two segments of a small grid share what a walk along the first one f
 
 test "so do those of a grid of fractions that's squashed to a hair, either way" {
   plane = Plane(12)
-  var hair = small_negative(plane)
-  for _ in 0..6 { hair = plane.mul(hair, hair) }
+  hair = tiny(plane, 6)
   (corner, long) = (try fraction(plane, [3, -1, 2], 7), try fraction(plane, [1, 2, 0, 3], 2))
   (across, up) = each((long, hair), (hair, long))
   expect agrees_on_every_pair(plane, Frame { corner, across, up })

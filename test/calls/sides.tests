@@ -3,10 +3,10 @@ import cyclotomic { Plane, Point, Side }
 import parallel
 import sim
 import tasks
-import ./fractions { point_of }
-import ./limits { extreme, packed_orders, sizes }
-import ../models/model { Amount, OrderChoice, Share, Walk, orders, values }
-import ../models/series { cos_sin }
+import ../helpers/extremes { extreme, packed_orders, sizes }
+import ../helpers/hairs { small_negative, tiny }
+import ../helpers/points { point_of }
+import ../models/model { Amount, OrderChoice, Ratio, Share, Walk, orders, values }
 
 test "left is counterclockwise" {
   plane = Plane(12)
@@ -33,18 +33,9 @@ test "a line through points of different paths is recognized" {
   expect plane.side(north, north.add(plane.unit(0)), plane.unit(1).scale(2)) == :collinear
 }
 
-// The model's answer, from series that are taken far enough for the sizes in these tests.
-fn side_by_model(from: Walk, to: Walk, point: Walk) -> Side {
-  turned = to.minus(from).mirrored().times(point.minus(from))
-  if turned.ends_with(turned.mirrored()) { return :collinear }
-  var height = Integer.from_int(0), error = Integer.from_int(0)
-  for direction, amount in turned.amounts {
-    height = height.add(amount.mul(cos_sin(direction, turned.amounts.size, 512).1))
-    error = error.add(amount.abs())
-  }
-
-  if height.abs().compare(error) <= 0 { panic("the model needs more bits") }
-  if height.sign() > 0 { :left } else { :right }
+fn side_by_model(from: Ratio, to: Ratio, point: Ratio) -> Side {
+  sign = to.minus(from).mirrored().times(point.minus(from)).signs().1
+  if sign == 0 { :collinear } else if sign > 0 { :left } else { :right }
 }
 
 test "sides agree with the model" (
@@ -57,7 +48,7 @@ test "sides agree with the model" (
   plane = Plane(order)
   [from, to, point] = [a, b, c].map(path => Walk.of(order, values(path))) else panic("three walks")
   expect plane.side(end(plane, from), end(plane, to), end(plane, point))
-    == side_by_model(from, to, point)
+    == side_by_model(Ratio.whole(from), Ratio.whole(to), Ratio.whole(point))
 }
 
 fn end(plane: Plane, walk: Walk) -> Point { plane.big_point(walk.amounts) }
@@ -67,7 +58,7 @@ test "sides agree with the model where every coefficient is at a limit" {
   for size in sizes {
     (from, to, point) = (Walk(plane.order()), extreme(plane, size, 0), extreme(plane, size, 0x55))
     expect plane.side(end(plane, from), end(plane, to), end(plane, point))
-      == side_by_model(from, to, point)
+      == side_by_model(Ratio.whole(from), Ratio.whole(to), Ratio.whole(point))
   }
 }
 
@@ -79,10 +70,8 @@ test "so do the sides of fractions, mixed with whole points" (
 ) {
   order = orders[choice]
   plane = Plane(order)
-  (from, to, point) = (a.ratio(order), b.ratio(order), c.ratio(order))
-  sign = to.minus(from).mirrored().times(point.minus(from)).signs().1
-  expected: Side = if sign == 0 { :collinear } else if sign > 0 { :left } else { :right }
-  expect plane.side(point_of(plane, a), point_of(plane, b), point_of(plane, c)) == expected
+  expect plane.side(point_of(plane, a), point_of(plane, b), point_of(plane, c))
+    == side_by_model(a.ratio(order), b.ratio(order), c.ratio(order))
 }
 
 test "a point that's built on a line is collinear, however irrational its place" (
@@ -106,12 +95,6 @@ test "a rhombus's diagonal lies along the direction between its sides" {
       expect plane.side(plane.origin(), plane.unit(middle), corner) == :collinear
     }
   }
-}
-
-// Returns 2 cos(1 / order of a turn) - 2, which is between -1 and 0 from order 7 on. Its powers are
-// tiny points with huge coefficients, whose signs are known without any cosine.
-pub fn small_negative(plane: Plane) -> Point {
-  plane.unit(1).add(plane.unit(-1)).sub(plane.point([2]))
 }
 
 test "a point a hair from a line is on the right side of it, however fine the hair" {
@@ -149,11 +132,10 @@ test "so is one with many small coefficients, whichever way the line runs" {
 
 test "so is one whose coefficients have thousands of bits" {
   plane = Plane(7)
-  var tiny = small_negative(plane)
-  for _ in 0..11 { tiny = plane.mul(tiny, tiny) }
-  expect tiny.coefficients().any(amount => amount.magnitude.bit_length() > 3000)
-  expect plane.side(plane.origin(), plane.unit(0), plane.rotate(tiny, 1)) == :left
-  expect plane.side(plane.origin(), plane.unit(0), plane.rotate(tiny, 4)) == :right
+  hair = tiny(plane, 11)
+  expect hair.coefficients().any(amount => amount.magnitude.bit_length() > 3000)
+  expect plane.side(plane.origin(), plane.unit(0), plane.rotate(hair, 1)) == :left
+  expect plane.side(plane.origin(), plane.unit(0), plane.rotate(hair, 4)) == :right
 }
 
 test "a side can't be asked of another plane's points" {

@@ -1,6 +1,5 @@
 // How test/large.stet and the programs in timed/ check an answer, and a limit on time.
 
-import cyclotomic { Plane, Point }
 import tasks
 
 pub fn check(holds: Bool, rule: Str) {
@@ -17,11 +16,4 @@ pub fn promptly(label: Str, work: concurrent fn()) {
   }
 
   Console.print("{label}: {Clock.monotonic() - start}")
-}
-
-// Returns 2 cos(1 / order of a turn) - 2, squared this many times. It's tiny, and it's positive.
-pub fn tiny(plane: Plane, squarings: Int) -> Point {
-  var number = plane.unit(1).add(plane.unit(-1)).sub(plane.point([2]))
-  for _ in 0..squarings { number = plane.mul(number, number) }
-  number
 }
