@@ -17,7 +17,7 @@ test "products agree with those of `big`" (a: [Amount; 7], b: [Amount; 5]) {
   expect agrees_with_big(values(a), values(b))
 }
 
-test "so do those that carry out of every column, or borrow from it" {
+test "products that carry out of every column, or borrow from it, agree with those of `big`" {
   long = Integer.from_int(1).shl(each(63, 64, 128, 64 * max_limbs)).add_int(-1)
   a = List.filled_by(9, _ => long)
   expect agrees_with_big(a, a)
@@ -39,7 +39,7 @@ test "columns suit many terms of a few words, and no longer one" {
   expect not suits(long + stored([limit]), long) and not suits(long, long + stored([limit.neg()]))
 }
 
-test "they don't suit products that fit in words, or terms that are mostly 0" {
+test "columns don't suit products that fit in words, or terms that are mostly 0" {
   (medium, small) =
     (List.filled_by(8, _ => Coefficient(1 << 40)), List.filled_by(8, _ => Coefficient(9)))
   expect suits(medium, medium) and not suits(medium, small)

@@ -27,10 +27,16 @@ test "every direction of the small orders is within one unit" {
   for order in 1..=36 { expect is_accurate(order, order, bits) }
 }
 
-test "so are those of a large order" { expect is_accurate(1001, 1001, 64) }
-test "so are those of a deep table" { expect is_accurate(each(7, 12), 4, 3000) }
+test "every direction of a large order is within one unit" { expect is_accurate(1001, 1001, 64) }
 
-test "so are the first few of any order, at any precision" (order: Order, bits: u8) {
+test "the directions of a deep table are within one unit" {
+  expect is_accurate(each(7, 12), 4, 3000)
+}
+
+test "the first few directions of any order are within one unit, at any precision" (
+  order: Order,
+  bits: u8,
+) {
   expect is_accurate(order, min(order, 3), bits)
 }
 
@@ -48,7 +54,7 @@ fn guess_near(direction: Int, order: Order, x_off: Int, y_off: Int) -> Disc {
 }
 
 // Newton's method leaves so little error that almost any radius would cover it.
-test "so does the disc around a poor guess" (order: Order, x_off: Int, y_off: Int) {
+test "the disc around a poor guess holds the true value" (order: Order, x_off: Int, y_off: Int) {
   disc = disc_around(guess_near(1, order, x_off, y_off), order)
   (x, y) = cos_sin(1, order, guess_bits + 16)
   expect holds(disc.extended_to(guess_bits + 16), x, y)

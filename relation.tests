@@ -50,7 +50,7 @@ fn evaluated(coefficients: [Int], x: Int) -> Int {
 }
 
 // These are too long to multiply out, so their values are compared at a few numbers.
-test "so do those of orders with large primes, high powers or many primes" {
+test "divisors' polynomials multiply to x^order - 1 with large primes, high powers or many primes" {
   order = each(23 * 23, 101 * 103, 2187, 4096, 2310, 30_030)
   factors = List.filled_by(order, k => k + 1).filter(k => order % k == 0).map(k => polynomial(k))
   expect factors.sum(factor => factor.size - 1) == order
@@ -78,7 +78,7 @@ test "a relation reduces its own polynomial to nothing" {
 }
 
 // The last has more than 2^16 coefficients, and some don't fit in a byte.
-test "so does one whose polynomial is long, or has large coefficients" {
+test "a relation reduces its own polynomial to nothing when that's long, or has large coefficients" {
   expect reduces_own_polynomial(each(1365, 30_030, 40_755, 255_255))
 }
 

@@ -23,7 +23,7 @@ test "a rough vector covers the true one" (lanes: Lanes) {
 }
 
 // A step by itself has no other amount's error to hide behind.
-test "so does one for steps in any single direction, however many there are" {
+test "a rough vector covers the true one for steps in any single direction, however many there are" {
   (order, degree) = each((11, 10), (23, 22), (27, 18), (101, 100))
   table = WordTable(order, degree)
   for direction in 0..degree {
@@ -32,7 +32,7 @@ test "so does one for steps in any single direction, however many there are" {
   }
 }
 
-test "so does one with many coefficients" (amounts: [i16; 22]) {
+test "a rough vector with many coefficients covers the true one" (amounts: [i16; 22]) {
   vector = try WordTable(23, 22).locate(amounts.map(amount => Coefficient(amount)))
   expect covers(vector, 23, amounts.map(amount => Int(amount)))
 }

@@ -35,7 +35,7 @@ test "a full turn of single steps restores the coefficients" (
   expect point.coefficients() == start.coefficients()
 }
 
-test "so does a full turn of uneven rotations" (
+test "a full turn of uneven rotations restores a whole point" (
   choice: OrderChoice,
   path: List<Amount>,
   turns: List<i8>,
@@ -51,7 +51,7 @@ test "so does a full turn of uneven rotations" (
   expect plane.rotate(point, remaining) == start
 }
 
-test "so does a full turn where the polynomial has larger coefficients" {
+test "a full turn restores a point where the polynomial has larger coefficients" {
   plane = Plane(each(105, 360, 385))
   start = plane.point([Int.max_value(), -3, 0, Int.min_value(), 5])
   var point = copy start

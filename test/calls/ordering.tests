@@ -86,7 +86,7 @@ test "sorting agrees with comparing pairs" (
 }
 
 // These pass from what the plane's own cosines can tell apart to what they can't.
-test "so does sorting points that are a hair apart, or along a hair" {
+test "sorting agrees with comparing pairs for points that are a hair apart, or along a hair" {
   plane = Plane(each(7, 12))
   (origin, along) = (plane.origin(), plane.point([1, 2, 0, 3]))
   shrink = each(small_negative(plane), try fraction(plane, [-2], 7))

@@ -93,13 +93,13 @@ test "a position is right to the last place" (choice: OrderChoice, path: List<Am
   expect is_right_to_last_place(plane, plane.big_point(values(path)), fine_directions(plane))
 }
 
-test "so is a fraction's" (choice: OrderChoice, share: Share) {
+test "a fraction's position is right to the last place" (choice: OrderChoice, share: Share) {
   plane = Plane(orders[choice])
   expect is_right_to_last_place(plane, point_of(plane, share), fine_directions(plane))
 }
 
 // Each power leaves a few bits fewer of the kept table's, and then of the finer ones'.
-test "it's right to the last place at every depth of cancellation" {
+test "a position is right to the last place at every depth of cancellation" {
   (order, depth) = each((7, 260), (8, 200), (9, 170), (11, 140), (12, 140), (23, 90))
   plane = Plane(order)
   directions = fine_directions(plane)
@@ -114,7 +114,7 @@ test "it's right to the last place at every depth of cancellation" {
 }
 
 // Each power is about two bits smaller, so these go from 2^-950 to below the smallest float.
-test "it's right to the last place among the smallest floats" {
+test "a position is right to the last place among the smallest floats" {
   plane = Plane(12)
   directions = fine_directions(plane)
   var tiny = plane.unit(1)

@@ -51,12 +51,13 @@ test crossings_inside {
 const columns = 4
 const rows = 3
 
-data Cell { x: Int, y: Int }
+// A place where two of the grid's lines cross.
+data Node { x: Int, y: Int }
 
 // The place (x / parts, y / parts).
 data Spot { x: Int, y: Int, parts: Int }
 
-fn is_on_segment(spot: Spot, c: Cell, d: Cell) -> Bool {
+fn is_on_segment(spot: Spot, c: Node, d: Node) -> Bool {
   (cx, cy) = (c.x * spot.parts - spot.x, c.y * spot.parts - spot.y)
   (dx, dy) = (d.x * spot.parts - spot.x, d.y * spot.parts - spot.y)
   cx * dy == cy * dx and cx * dx <= 0 and cy * dy <= 0
@@ -78,7 +79,7 @@ fn stops() -> List<(Int, Int)> {
 const every_stop: List<(Int, Int)> = stops()
 
 // Walks from `a` to `b`, and returns the stops that are on the other segment.
-fn shared_spots(a: Cell, b: Cell, c: Cell, d: Cell) -> List<Spot> {
+fn shared_spots(a: Node, b: Node, c: Node, d: Node) -> List<Spot> {
   every_stop.filter_map(((gone, parts)) => {
     spot = Spot { x: a.x * parts + (b.x - a.x) * gone, y: a.y * parts + (b.y - a.y) * gone, parts }
     if is_on_segment(spot, c, d) { some(spot) } else { none }
@@ -94,12 +95,12 @@ fn Frame.place(self, plane: Plane, spot: Spot) -> Point {
 }
 
 fn agrees_on_every_pair(plane: Plane, frame: Frame) -> Bool {
-  cells = List.filled_by(columns * rows, k => Cell { x: k % columns, y: k / columns })
-  points = cells.map(cell => frame.place(plane, Spot { x: cell.x, y: cell.y, parts: 1 }))
-  pairs = List.filled_by(cells.size * cells.size, k => (k / cells.size, k % cells.size))
+  nodes = List.filled_by(columns * rows, k => Node { x: k % columns, y: k / columns })
+  points = nodes.map(node => frame.place(plane, Spot { x: node.x, y: node.y, parts: 1 }))
+  pairs = List.filled_by(nodes.size * nodes.size, k => (k / nodes.size, k % nodes.size))
   for (a, b) in pairs {
     for (c, d) in pairs {
-      spots = shared_spots(cells[a], cells[b], cells[c], cells[d])
+      spots = shared_spots(nodes[a], nodes[b], nodes[c], nodes[d])
       var expected: SegmentMeeting = :nothing
       if spots.first() is some(first) and spots.last() is some(last) {
         (start, end) = (frame.place(plane, first), frame.place(plane, last))
@@ -124,7 +125,7 @@ test "every two segments of a small grid share what a walk along the first one f
   })
 }
 
-test "so do those of a grid of fractions that's squashed to a hair, either way" {
+test "segments of a grid of fractions that's squashed to a hair, either way, share what a walk finds" {
   plane = Plane(12)
   hair = tiny(plane, 6)
   (corner, long) = (try fraction(plane, [3, -1, 2], 7), try fraction(plane, [1, 2, 0, 3], 2))

@@ -62,7 +62,7 @@ test "sides agree with the model where every coefficient is at a limit" {
   }
 }
 
-test "so do the sides of fractions, mixed with whole points" (
+test "the sides of fractions, mixed with whole points, agree with the model" (
   choice: OrderChoice,
   a: Share,
   b: Share,
@@ -115,7 +115,7 @@ test "a point a hair from a line is on the right side of it, however fine the ha
 }
 
 // These hairs pass from what the first try can settle to what it can't, while they still fit it.
-test "so is one with many small coefficients, whichever way the line runs" {
+test "a near miss with many small coefficients gets its true side, whichever way the line runs" {
   plane = Plane(each(13, 23, 27, 35, 64))
   var hair = plane.unit(1)
   for power in 0..16 {
@@ -130,7 +130,7 @@ test "so is one with many small coefficients, whichever way the line runs" {
   }
 }
 
-test "so is one whose coefficients have thousands of bits" {
+test "a near miss whose coefficients have thousands of bits gets its true side" {
   plane = Plane(7)
   hair = tiny(plane, 11)
   expect hair.coefficients().any(amount => amount.magnitude.bit_length() > 3000)
