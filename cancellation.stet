@@ -32,7 +32,7 @@ inline fn Plane.rotation_bound(self, point: Point) -> Coefficient {
 inline fn Plane.reflection_bound(self, point: Point, turn: Size, image: Point) -> Coefficient {
   proved require point.order == @order(), image.order == @order()
 
-  claim image.cancels_within(point.parts(), result.value())
+  claim image.cancels_within(point.denominator_value(), result.value())
 
   if not @is_long(point) { return Coefficient(0) }
   if @redirect(image, direction => turn - direction) != point.numerator() { return Coefficient(0) }
@@ -45,7 +45,7 @@ inline fn Plane.reflection_bound(self, point: Point, turn: Size, image: Point) -
 inline fn Plane.product_bound(self, a: Point, b: Point, top: ProofOnly<Point>) -> Coefficient {
   proved require a.order == @order(), b.order == @order(), is_product(self, a, b, top)
 
-  claim top.cancels_within(a.parts() * b.parts(), result.value())
+  claim top.cancels_within(a.denominator_value() * b.denominator_value(), result.value())
 
   // Either side may be the short one, and the same lemma serves for both.
   if @short_inverse(b, beside: a) is some(inverse) {

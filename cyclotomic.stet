@@ -91,12 +91,16 @@ pub spec fn Plane.product(self, a: Point, b: Point, k: Int) -> Int {
 
 // In coefficient k, the point is `top / bottom` from the center.
 pub spec fn is_offset(point: Point, center: Point, k: Int, top: Int, bottom: Int) -> Bool {
-  point.has_ratio(k, center.amount(k) * bottom + top * center.parts(), center.parts() * bottom)
+  point.has_ratio(
+    k,
+    center.amount(k) * bottom + top * center.denominator_value(),
+    center.denominator_value() * bottom,
+  )
 }
 
 internal spec fn is_turned(plane: Plane, start: Point, steps: Int, end: Point) -> Bool {
   every k in 0..plane.degree() {
-    end.has_ratio(k, plane.turned(start, steps, k), start.parts())
+    end.has_ratio(k, plane.turned(start, steps, k), start.denominator_value())
   }
 }
 
@@ -114,7 +118,7 @@ internal spec fn follows_on(plane: Plane, direction: Int, steps: Int) -> Bool {
 }
 
 pub fn Plane.origin(self) -> Point {
-  claim result.order == @order(), result.parts() == 1
+  claim result.order == @order(), result.denominator_value() == 1
   claim every k in 0..@degree() { result.amount(k) == 0 }
 
   @point([])
@@ -122,7 +126,7 @@ pub fn Plane.origin(self) -> Point {
 
 // Returns the point that's one step from the origin in this direction.
 pub fn Plane.unit(self, direction: Int) -> Point {
-  claim result.order == @order(), result.parts() == 1
+  claim result.order == @order(), result.denominator_value() == 1
   claim every k in 0..@degree() { result.amount(k) == @step(direction, k) }
 
   directions = @directions else return @sum([Coefficient(1)], _ => direction)
@@ -132,7 +136,7 @@ pub fn Plane.unit(self, direction: Int) -> Point {
 // Returns the point that's reached by `amounts[k]` steps in each direction k. There can be any
 // number of amounts, and a negative one steps backward.
 pub fn Plane.point(self, amounts: [Int]) -> Point {
-  claim result.order == @order(), result.parts() == 1
+  claim result.order == @order(), result.denominator_value() == 1
   claim every k in 0..@degree() {
     result.amount(k) == sum_below(amounts.size, i => (amounts.get(i) else 0) * @step(i, k))
   }
@@ -142,7 +146,7 @@ pub fn Plane.point(self, amounts: [Int]) -> Point {
 
 // The same as `point`, for amounts of any size.
 pub fn Plane.big_point(self, amounts: [Integer]) -> Point {
-  claim result.order == @order(), result.parts() == 1
+  claim result.order == @order(), result.denominator_value() == 1
   claim every k in 0..@degree() {
     result.amount(k) == sum_below(amounts.size, i => (amounts.get(i)?.value() else 0) * @step(i, k))
   }
@@ -171,7 +175,7 @@ pub fn Plane.mul(self, a: Point, b: Point) -> Point {
 
   claim result.order == @order()
   claim every k in 0..@degree() {
-    result.has_ratio(k, @product(a, b, k), a.parts() * b.parts())
+    result.has_ratio(k, @product(a, b, k), a.denominator_value() * b.denominator_value())
   }
 
   if a.is_whole() and b.is_whole() { return @numerator_product(a, b) }
@@ -232,7 +236,9 @@ pub fn Plane.rotate(self, point: Point, steps: Int) -> Point {
   require point.order == @order()
 
   claim result.order == @order()
-  claim every k in 0..@degree() { result.has_ratio(k, @turned(point, steps, k), point.parts()) }
+  claim every k in 0..@degree() {
+    result.has_ratio(k, @turned(point, steps, k), point.denominator_value())
+  }
 
   turn = @relation.direction(steps)
   proof whole_turns_drop_out(self, point, steps)
@@ -251,7 +257,13 @@ pub fn Plane.rotate_about(self, center: Point, point: Point, steps: Int) -> Poin
 
   claim result.order == @order()
   claim every k in 0..@degree() {
-    is_offset(result, center, k, @turned(point.sub(center), steps, k), point.sub(center).parts())
+    is_offset(
+      result,
+      center,
+      k,
+      @turned(point.sub(center), steps, k),
+      point.sub(center).denominator_value(),
+    )
   }
 
   arm = point.sub(center)
@@ -265,31 +277,31 @@ pub fn Plane.rotate_about(self, center: Point, point: Point, steps: Int) -> Poin
 
   moved = @rotate(arm, steps)
   end = moved.add(center)
-  proof adds_offset(end, center, moved, k => @turned(arm, steps, k), arm.parts())
+  proof adds_offset(end, center, moved, k => @turned(arm, steps, k), arm.denominator_value())
   end
 }
 
 // The same as `rotate_about`, by adding the chord that the arm sweeps.
 fn Plane.moved_by_chord(self, center: Point, point: Point, arm: Point, steps: Int) -> Point {
-  proved require steps_follow_on(self), center.parts() > 1, arm.order == @order()
+  proved require steps_follow_on(self), center.denominator_value() > 1, arm.order == @order()
   proved require every k in 0..@degree() {
     arm.has_ratio(
       k,
-      point.amount(k) * center.parts() - center.amount(k) * point.parts(),
-      point.parts() * center.parts(),
+      point.amount(k) * center.denominator_value() - center.amount(k) * point.denominator_value(),
+      point.denominator_value() * center.denominator_value(),
     )
   }
 
   claim result.order == @order()
   claim every k in 0..@degree() {
-    is_offset(result, center, k, @turned(arm, steps, k), arm.parts())
+    is_offset(result, center, k, @turned(arm, steps, k), arm.denominator_value())
   }
 
   unit_chord = @unit(steps).sub(@unit(0))
   chord = @mul(unit_chord, arm)
   end = chord.add(point)
   prove every k in 0..@degree() {
-    is_offset(end, center, k, @turned(arm, steps, k), arm.parts())
+    is_offset(end, center, k, @turned(arm, steps, k), arm.denominator_value())
   } by {
     chord_scales(self, unit_chord, steps, arm, k)
     chord_ends_turn(center, point, arm, chord, end, k, @turned(arm, steps, k))
@@ -305,7 +317,7 @@ pub fn Plane.reflect(self, point: Point, half_steps: Int) -> Point {
 
   claim result.order == @order()
   claim every k in 0..@degree() {
-    result.has_ratio(k, @mirrored(point, half_steps, k), point.parts())
+    result.has_ratio(k, @mirrored(point, half_steps, k), point.denominator_value())
   }
 
   turn = @relation.direction(half_steps)
@@ -328,14 +340,14 @@ pub fn Plane.reflect_about(self, center: Point, point: Point, half_steps: Int) -
       center,
       k,
       @mirrored(point.sub(center), half_steps, k),
-      point.sub(center).parts(),
+      point.sub(center).denominator_value(),
     )
   }
 
   arm = point.sub(center)
   moved = @reflect(arm, half_steps)
   end = moved.add(center)
-  proof adds_offset(end, center, moved, k => @mirrored(arm, half_steps, k), arm.parts())
+  proof adds_offset(end, center, moved, k => @mirrored(arm, half_steps, k), arm.denominator_value())
   end
 }
 
@@ -349,7 +361,7 @@ pub fn Plane.lift(self, point: Point) -> Point? {
       lifted.has_ratio(
         k,
         sum_below(point.count(), i => point.amount(i) * @step(i * (@order() / point.order), k)),
-        point.parts(),
+        point.denominator_value(),
       )
     }
   }
@@ -364,7 +376,7 @@ pub fn Plane.lift(self, point: Point) -> Point? {
 
 // Takes the same steps as the point's numerator does, with each in a new direction.
 fn Plane.redirect(self, point: Point, direction_of: fn(Size) -> Int) -> Point {
-  claim result.order == @order(), result.parts() == 1
+  claim result.order == @order(), result.denominator_value() == 1
   claim every k in 0..@degree() {
     result.amount(k) == sum_below(point.count(), i => point.amount(i) * @step(direction_of(i), k))
   }
@@ -377,7 +389,7 @@ fn Plane.redirect(self, point: Point, direction_of: fn(Size) -> Int) -> Point {
 }
 
 fn Plane.sum(self, amounts: [Coefficient], direction_of: fn(Size) -> Int) -> Point {
-  claim result.order == @order(), result.parts() == 1
+  claim result.order == @order(), result.denominator_value() == 1
   claim every k in 0..@degree() {
     result.amount(k)
       == sum_below(amounts.size, i => value_at(amounts, i) * @step(direction_of(i), k))

@@ -15,7 +15,8 @@ pub fn Plane.div(self, a: Point, b: Point) -> Point? {
   claim if result is some(quotient) { quotient.order == @order() }
   claim if steps_follow_on(self) and result is some(quotient) {
     every k in 0..@degree() {
-      @product(quotient, b, k) * a.parts() == a.amount(k) * (quotient.parts() * b.parts())
+      @product(quotient, b, k) * a.denominator_value()
+        == a.amount(k) * (quotient.denominator_value() * b.denominator_value())
     }
   }
 

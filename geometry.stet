@@ -34,8 +34,8 @@ pub fn Plane.side(self, from: Point, to: Point, point: Point) -> Side {
 // result's y is the cross product of the two vectors, and its x is their dot product.
 inline fn Plane.leveled(self, along: Point, toward: Point) -> Point {
   claim result.order == @order()
-  claim if along.parts() == 1 and toward.parts() == 1 {
-    result.parts() == 1
+  claim if along.denominator_value() == 1 and toward.denominator_value() == 1 {
+    result.denominator_value() == 1
       and every k in 0..@degree() { result.amount(k) == @product(@reflect(along, 0), toward, k) }
   }
 
@@ -80,7 +80,7 @@ pub fn Plane.position(self, point: Point) -> Position? {
 }
 
 fn Plane.float_coordinate(self, point: Point, denominator: Integer, axis: Axis) -> F64? {
-  proved require point.order == @order(), point.parts() == 1
+  proved require point.order == @order(), point.denominator_value() == 1
 
   claim @rounds_to(point, denominator, axis, result)
 
@@ -98,7 +98,7 @@ internal type Axis = x | y
 // Returns a coordinate in fixed point and how many of its bits are fraction, or none if it's zero.
 // Its relative error is under 2^-good_bits.
 fn Plane.coordinate(self, point: Point, axis: Axis, good_bits: Size) -> (Integer, Size)? {
-  proved require point.order == @order(), point.parts() == 1
+  proved require point.order == @order(), point.denominator_value() == 1
 
   claim (result is none) == @is_zero_along(point, axis)
   claim if result is some((value, bits)) {

@@ -14,8 +14,14 @@ pub fn Plane.cell(self, point: Point, top: Int, bottom: Int) -> Cell? {
 
   claim (result is none) == (top <= 0 or bottom <= 0)
   claim if result is some(cell) {
-    @has_index(point.numerator(), :x, point.parts() * top, bottom, cell.column.value())
-      and @has_index(point.numerator(), :y, point.parts() * top, bottom, cell.row.value())
+    @has_index(point.numerator(), :x, point.denominator_value() * top, bottom, cell.column.value())
+      and @has_index(
+        point.numerator(),
+        :y,
+        point.denominator_value() * top,
+        bottom,
+        cell.row.value(),
+      )
   }
 
   if top <= 0 or bottom <= 0 { return none }

@@ -52,8 +52,8 @@ pub spec fn Point.amount(self, k: Int) -> Int {
   }
 }
 
-// The point's denominator.
-pub spec fn Point.parts(self) -> Int {
+// The value of `denominator()`, for claims.
+pub spec fn Point.denominator_value(self) -> Int {
   claim result >= 1
 
   if @form is :fraction(ratio) { ratio.value.denominator.value() } else { 1 }
@@ -62,9 +62,9 @@ pub spec fn Point.parts(self) -> Int {
 // Coefficient k, over the denominator, equals `top / bottom`. If `bottom` is 1, the point is whole.
 pub spec fn Point.has_ratio(self, k: Int, top: Int, bottom: Int) -> Bool {
   if bottom == 1 {
-    @parts() == 1 and @amount(k) == top
+    @denominator_value() == 1 and @amount(k) == top
   } else {
-    @amount(k) * bottom == top * @parts()
+    @amount(k) * bottom == top * @denominator_value()
   }
 }
 
@@ -72,7 +72,7 @@ pub spec fn Point.has_ratio(self, k: Int, top: Int, bottom: Int) -> Bool {
 internal fn Point.from_reduced(order: u32, take amounts: List<Coefficient>) -> Point {
   proved require amounts.size == degree_of(order), amounts.size <= order
 
-  claim result.order == order, result.parts() == 1
+  claim result.order == order, result.denominator_value() == 1
   claim every k in 0..result.count() { result.amount(k) == value_at(old amounts, k) }
 
   degree = u32(amounts.size)
@@ -92,7 +92,7 @@ internal fn Point.from_lanes(order: u32, degree: u32, lanes: Lanes) -> Point {
 internal inline fn Point.with_words(self, words: [Int; lane_count]) -> Point {
   proved require @count() <= lane_count and every k in @count()..lane_count { words[k] == 0 }
 
-  claim result.order == @order, result.parts() == 1
+  claim result.order == @order, result.denominator_value() == 1
   claim every k in 0..@count() { result.amount(k) == words[k] }
 
   if packed.narrow(words) is some(lanes) { return Point.from_lanes(@order, @degree, lanes) }
@@ -118,7 +118,7 @@ internal inline fn Point.over(
   denominator: Coefficient,
   bound: Coefficient = Coefficient(0),
 ) -> Point {
-  proved require @parts() == 1, denominator.value() > 0
+  proved require @denominator_value() == 1, denominator.value() > 0
   proved require @cancels_within(denominator.value(), bound.value())
 
   claim result.order == old @order
@@ -168,13 +168,13 @@ pub fn Point.coefficients(self) -> List<Integer> {
 
 // Returns the denominator, which is positive and has no factor that all the coefficients share.
 pub fn Point.denominator(self) -> Integer {
-  claim result.value() == @parts()
+  claim result.value() == @denominator_value()
 
   @stored_denominator().to_big()
 }
 
 internal inline fn Point.stored_denominator(self) -> Coefficient {
-  claim result.value() == @parts()
+  claim result.value() == @denominator_value()
 
   if @form is :fraction(ratio) { ratio.value.denominator } else { Coefficient(1) }
 }
@@ -196,14 +196,14 @@ internal fn Point.numerator_bits(self) -> Int {
 }
 
 internal inline fn Point.is_whole(self) -> Bool {
-  claim result == (@parts() == 1)
+  claim result == (@denominator_value() == 1)
 
   @form is not :fraction(_)
 }
 
 // Returns the whole point that has the same coefficients.
 internal fn Point.numerator(self) -> Point {
-  claim result.order == @order, result.parts() == 1
+  claim result.order == @order, result.denominator_value() == 1
   claim every k in 0..@count() { result.amount(k) == @amount(k) }
 
   if @form is :fraction(ratio) {
@@ -230,8 +230,8 @@ pub fn Point.add(self, other: Point) -> Point {
   claim every k in 0..@count() {
     result.has_ratio(
       k,
-      @amount(k) * other.parts() + other.amount(k) * @parts(),
-      @parts() * other.parts(),
+      @amount(k) * other.denominator_value() + other.amount(k) * @denominator_value(),
+      @denominator_value() * other.denominator_value(),
     )
   }
 
@@ -250,8 +250,8 @@ pub fn Point.sub(self, other: Point) -> Point {
   claim every k in 0..@count() {
     result.has_ratio(
       k,
-      @amount(k) * other.parts() - other.amount(k) * @parts(),
-      @parts() * other.parts(),
+      @amount(k) * other.denominator_value() - other.amount(k) * @denominator_value(),
+      @denominator_value() * other.denominator_value(),
     )
   }
 
@@ -279,9 +279,10 @@ inline fn Point.add_fraction(self, other: Point, sign: Int) -> Point {
 internal inline fn Point.heading_to(self, other: Point) -> Point {
   require @order == other.order
 
-  claim result.order == @order, result.parts() == 1
+  claim result.order == @order, result.denominator_value() == 1
   claim every k in 0..@count() {
-    result.amount(k) == other.amount(k) * @parts() - @amount(k) * other.parts()
+    result.amount(k)
+      == other.amount(k) * @denominator_value() - @amount(k) * other.denominator_value()
   }
 
   if @is_whole() and other.is_whole() { return other.sub(self) }
@@ -289,7 +290,7 @@ internal inline fn Point.heading_to(self, other: Point) -> Point {
 }
 
 internal inline fn Point.common_denominator(self, other: Point) -> Coefficient {
-  claim result.value() == @parts() * other.parts(), result.value() > 0
+  claim result.value() == @denominator_value() * other.denominator_value(), result.value() > 0
 
   @stored_denominator().mul(other.stored_denominator())
 }
@@ -298,9 +299,10 @@ internal inline fn Point.common_denominator(self, other: Point) -> Coefficient {
 fn Point.cross_multiplied(self, other: Point, sign: Int) -> Point {
   proved require @order == other.order
 
-  claim result.order == @order, result.parts() == 1
+  claim result.order == @order, result.denominator_value() == 1
   claim every k in 0..@count() {
-    result.amount(k) == @amount(k) * other.parts() + sign * (other.amount(k) * @parts())
+    result.amount(k)
+      == @amount(k) * other.denominator_value() + sign * (other.amount(k) * @denominator_value())
   }
 
   (own_factor, other_factor) =
@@ -316,7 +318,9 @@ fn Point.combine(self, other: Point, f: fn(Coefficient, Coefficient) -> Coeffici
 // Returns the point that's `factor` times as far from the origin, on the far side if it's negative.
 pub fn Point.scale(self, factor: Int) -> Point {
   claim result.order == @order
-  claim every k in 0..@count() { result.has_ratio(k, @amount(k) * factor, @parts()) }
+  claim every k in 0..@count() {
+    result.has_ratio(k, @amount(k) * factor, @denominator_value())
+  }
 
   if @form is :packed(lanes) and i32.of(factor) is some(small) {
     return @with_words(packed.words_by(k => Int(lanes[k]) * small))
@@ -328,7 +332,7 @@ pub fn Point.scale(self, factor: Int) -> Point {
 }
 
 fn Point.numerator_times(self, factor: Coefficient) -> Point {
-  claim result.order == @order, result.parts() == 1
+  claim result.order == @order, result.denominator_value() == 1
   claim every k in 0..@count() { result.amount(k) == @amount(k) * factor.value() }
 
   Point.from_reduced(@order, @with_amounts(amounts => amounts.map(amount => amount.mul(factor))))
@@ -354,7 +358,7 @@ internal fn Point.factored(self) -> (Coefficient, Point)? {
   claim if result is some((factor, rest)) {
     factor.value() > 0
       and rest.order == @order
-      and rest.parts() == 1
+      and rest.denominator_value() == 1
       and every k in 0..@count() { rest.amount(k) * factor.value() == @amount(k) }
   }
 
@@ -376,11 +380,17 @@ internal fn Point.as_number(self) -> Coefficient? {
 // each was reached.
 pub proof fn equal_exactly_when_amounts_are(a: Point, b: Point) {
   claim (a == b)
-    == (a.order == b.order
-      and every k in 0..a.count() { a.amount(k) * b.parts() == b.amount(k) * a.parts() })
+    == (a.order == b.order and every k in 0..a.count() {
+      a.amount(k) * b.denominator_value() == b.amount(k) * a.denominator_value()
+    })
 
   if a.order != b.order { return }
-  if not every k in 0..a.count() { a.amount(k) * b.parts() == b.amount(k) * a.parts() } { return }
+  if not every k in 0..a.count() {
+    a.amount(k) * b.denominator_value() == b.amount(k) * a.denominator_value()
+  } {
+    return
+  }
+
   denominator_is_least(a, b)
   denominator_is_least(b, a)
 
@@ -394,12 +404,14 @@ pub proof fn equal_exactly_when_amounts_are(a: Point, b: Point) {
 }
 
 proof fn denominator_is_least(a: Point, b: Point) {
-  require every k in 0..a.count() { a.amount(k) * b.parts() == b.amount(k) * a.parts() }
+  require every k in 0..a.count() {
+    a.amount(k) * b.denominator_value() == b.amount(k) * a.denominator_value()
+  }
 
-  claim a.parts() <= b.parts()
+  claim a.denominator_value() <= b.denominator_value()
 
   if a.form is :fraction(ratio) {
-    fraction.has_least_denominator(ratio.value, k => b.amount(k), b.parts())
+    fraction.has_least_denominator(ratio.value, k => b.amount(k), b.denominator_value())
   }
 }
 

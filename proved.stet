@@ -99,15 +99,15 @@ pub proof fn quotient_times_divisor_is_dividend(plane: Plane, a: Point, b: Point
   if plane.div(a, b) returns some(quotient) {
     if plane.mul(quotient, b) returns product {
       prove every k in 0..plane.degree() {
-        product.amount(k) * a.parts() == a.amount(k) * product.parts()
+        product.amount(k) * a.denominator_value() == a.amount(k) * product.denominator_value()
       } by {
         ratios_chain(
           product.amount(k),
-          product.parts(),
+          product.denominator_value(),
           plane.product(quotient, b, k),
-          quotient.parts() * b.parts(),
+          quotient.denominator_value() * b.denominator_value(),
           a.amount(k),
-          a.parts(),
+          a.denominator_value(),
         )
       }
 
@@ -131,7 +131,7 @@ pub proof fn one_width_east_is_the_next_column(
   bottom: Int,
 ) {
   require tables_agree(plane), point.order == plane.order(), width.order == plane.order()
-  require width.amount(0) * bottom == top * width.parts()
+  require width.amount(0) * bottom == top * width.denominator_value()
   require every k in 1..plane.degree() { width.amount(k) == 0 }
 
   claim if plane.cell(point, top, bottom) returns some(start) and point.add(width) returns moved {
@@ -143,7 +143,12 @@ pub proof fn one_width_east_is_the_next_column(
   if plane.cell(point, top, bottom) returns some(start) and point.add(width) returns moved {
     if plane.cell(moved, top, bottom) returns some(end) {
       (from, to) = (point.numerator(), moved.numerator())
-      shift = Shift { first: point.parts() * top, second: moved.parts() * top, bottom }
+      shift = Shift {
+        first: point.denominator_value() * top,
+        second: moved.denominator_value() * top,
+        bottom,
+      }
+
       prove every k in 0..plane.degree() {
         shift.takes(from.amount(k), to.amount(k), if k == 0 { 1 } else { 0 })
       } by {

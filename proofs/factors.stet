@@ -74,14 +74,14 @@ proof fn nothing_smaller_clears(number: Int, ratio: Fraction) {
 
   claim ratio.denominator.value() <= number
 
-  parts = ratio.denominator.value()
-  (quotient, rest) = (parts / number, parts % number)
+  denominator = ratio.denominator.value()
+  (quotient, rest) = (denominator / number, denominator % number)
   if rest > 0 {
     nothing_smaller_clears(rest, ratio)
     return
   }
 
-  multiple_is_divided(quotient, number, parts)
+  multiple_is_divided(quotient, number, denominator)
 }
 
 pub proof fn divides_combination(factor: Int, a: Int, x: Int, b: Int, y: Int, total: Int) {
@@ -164,8 +164,8 @@ pub proof fn only_expansion_cancels(ratio: Fraction, factor: Int, times: Int) {
 
   claim divides(factor, times)
 
-  parts = ratio.denominator.value()
-  divides_times_greatest(factor, times, 1, ratio.amounts, parts, parts)
+  denominator = ratio.denominator.value()
+  divides_times_greatest(factor, times, 1, ratio.amounts, denominator, denominator)
 }
 
 pub proof fn divides_times_gcd(factor: Int, times: Int, common: Int, a: Coefficient, b: Int) {

@@ -140,7 +140,9 @@ internal proof fn Plane.steps_repeat(self, turn: Int, offset: Int, k: Int) {
 
 proof fn adds_offset(end: Point, center: Point, moved: Point, top: fn(Int) -> Int, bottom: Int) {
   require bottom >= 1, every k in 0..center.count() { moved.has_ratio(k, top(k), bottom) }
-  require every k in 0..center.count() { is_offset(end, center, k, moved.amount(k), moved.parts()) }
+  require every k in 0..center.count() {
+    is_offset(end, center, k, moved.amount(k), moved.denominator_value())
+  }
 
   claim every k in 0..center.count() { is_offset(end, center, k, top(k), bottom) } by {
     same_offset(end, center, moved, k, top(k), bottom)
@@ -149,7 +151,7 @@ proof fn adds_offset(end: Point, center: Point, moved: Point, top: fn(Int) -> In
 
 proof fn same_offset(end: Point, center: Point, moved: Point, k: Int, top: Int, bottom: Int) {
   require bottom >= 1, moved.has_ratio(k, top, bottom)
-  require is_offset(end, center, k, moved.amount(k), moved.parts())
+  require is_offset(end, center, k, moved.amount(k), moved.denominator_value())
 
   claim is_offset(end, center, k, top, bottom)
 }

@@ -85,16 +85,16 @@ spec fn is_floor(floor: Int, top: Int, bottom: Int) -> Bool {
   floor * bottom <= top < (floor + 1) * bottom
 }
 
-// The bracket holds `top / (scale * parts)`.
-spec fn Bracket.allows(self, top: Int, scale: Int, parts: Int) -> Bool {
-  scale * (@low.value() * parts) <= top < scale * ((@high.value() + 1) * parts)
+// The bracket holds `top / (scale * denominator)`.
+spec fn Bracket.allows(self, top: Int, scale: Int, denominator: Int) -> Bool {
+  scale * (@low.value() * denominator) <= top < scale * ((@high.value() + 1) * denominator)
 }
 
 spec fn Bracket.holds(self, ruler: Ruler, first: Truth, point: Point, second: Truth) -> Bool {
   @allows(
     true_dot(ruler.along, first, point, second),
     ruler.scale(first) * second.denominator,
-    point.parts(),
+    point.denominator_value(),
   )
 }
 
@@ -121,8 +121,8 @@ proof fn bracket_holds(
   spec error = ruler.x.spread_with(x) + ruler.y.spread_with(y)
 
   require is_true_ruler(ruler), covers(x, table, point, :x), covers(y, table, point, :y)
-  require is_floor(bracket.low.value(), value - error, point.parts())
-  require is_floor(bracket.high.value(), value + error, point.parts())
+  require is_floor(bracket.low.value(), value - error, point.denominator_value())
+  require is_floor(bracket.high.value(), value + error, point.denominator_value())
 
   claim surrounds(bracket, table, ruler, point)
 
@@ -141,7 +141,7 @@ proof fn bracket_holds(
       bracket,
       ax * bx + ay * by,
       ruler.scale(first) * second.denominator,
-      point.parts(),
+      point.denominator_value(),
       value,
       error,
     )
@@ -152,15 +152,15 @@ proof fn floors_enclose(
   bracket: Bracket,
   top: Int,
   scale: Int,
-  parts: Int,
+  denominator: Int,
   value: Int,
   error: Int,
 ) {
   require scale > 0, is_within(top, scale, value, error)
-  require is_floor(bracket.low.value(), value - error, parts)
-  require is_floor(bracket.high.value(), value + error, parts)
+  require is_floor(bracket.low.value(), value - error, denominator)
+  require is_floor(bracket.high.value(), value + error, denominator)
 
-  claim bracket.allows(top, scale, parts)
+  claim bracket.allows(top, scale, denominator)
 }
 
 proof fn gap_orders(first: Bracket, second: Bracket, scale: Int, a: Int, b: Int, c: Int, d: Int) {
@@ -173,7 +173,7 @@ proof fn gap_orders(first: Bracket, second: Bracket, scale: Int, a: Int, b: Int,
 
 spec fn is_heading(heading: Point, p: Point, q: Point) -> Bool {
   heading.order == p.order and q.order == p.order and every k in 0..p.count() {
-    heading.amount(k) == q.amount(k) * p.parts() - p.amount(k) * q.parts()
+    heading.amount(k) == q.amount(k) * p.denominator_value() - p.amount(k) * q.denominator_value()
   }
 }
 
@@ -182,16 +182,21 @@ proof fn heading_is_linear(heading: Point, p: Point, q: Point, weight: fn(Int) -
 
   spec count = p.count()
   claim sum_below(count, k => heading.amount(k) * weight(k))
-    == sum_below(count, k => q.amount(k) * weight(k)) * p.parts()
-      - sum_below(count, k => p.amount(k) * weight(k)) * q.parts()
+    == sum_below(count, k => q.amount(k) * weight(k)) * p.denominator_value()
+      - sum_below(count, k => p.amount(k) * weight(k)) * q.denominator_value()
 
-  linear(count, k => heading.amount(k) * weight(k), q.parts(), k => p.amount(k) * weight(k))
+  linear(
+    count,
+    k => heading.amount(k) * weight(k),
+    q.denominator_value(),
+    k => p.amount(k) * weight(k),
+  )
   in_proportion(
     count,
-    k => heading.amount(k) + q.parts() * p.amount(k),
+    k => heading.amount(k) + q.denominator_value() * p.amount(k),
     1,
     k => q.amount(k),
-    p.parts(),
+    p.denominator_value(),
     weight,
   )
 }
@@ -207,20 +212,24 @@ proof fn dot_is_linear(
   require is_heading(heading, p, q)
 
   claim true_dot(along, first, heading, truth)
-    == true_dot(along, first, q, truth) * p.parts() - true_dot(along, first, p, truth) * q.parts()
+    == true_dot(along, first, q, truth) * p.denominator_value()
+      - true_dot(along, first, p, truth) * q.denominator_value()
 
   heading_is_linear(heading, p, q, k => truth.cosine(k))
   heading_is_linear(heading, p, q, k => truth.sine(k))
   prove every axis: Axis {
     true_coordinate(heading, axis, truth)
-      == true_coordinate(q, axis, truth) * p.parts() - true_coordinate(p, axis, truth) * q.parts()
+      == true_coordinate(q, axis, truth) * p.denominator_value()
+        - true_coordinate(p, axis, truth) * q.denominator_value()
   }
 
   (x, y) = (true_coordinate(along, :x, first), true_coordinate(along, :y, first))
   prove x * true_coordinate(heading, :x, truth)
-    == x * true_coordinate(q, :x, truth) * p.parts() - x * true_coordinate(p, :x, truth) * q.parts()
+    == x * true_coordinate(q, :x, truth) * p.denominator_value()
+      - x * true_coordinate(p, :x, truth) * q.denominator_value()
   prove y * true_coordinate(heading, :y, truth)
-    == y * true_coordinate(q, :y, truth) * p.parts() - y * true_coordinate(p, :y, truth) * q.parts()
+    == y * true_coordinate(q, :y, truth) * p.denominator_value()
+      - y * true_coordinate(p, :y, truth) * q.denominator_value()
 }
 
 spec fn Plane.has_table(self, table: Table) -> Bool { identical(@table_at(table.bits), table) }
@@ -253,8 +262,8 @@ proof fn brackets_decide(plane: Plane, gauge: Gauge, i: Size, j: Size, apart: Po
     (at_p, at_q) = (true_dot(along, first, p, second), true_dot(along, first, q, second))
     scale = ruler.scale(first) * second.denominator
     dot_is_linear(along, first, apart, p, q, second)
-    gap_orders(around_p, around_q, scale, at_p, p.parts(), at_q, q.parts())
-    gap_orders(around_q, around_p, scale, at_q, q.parts(), at_p, p.parts())
+    gap_orders(around_p, around_q, scale, at_p, p.denominator_value(), at_q, q.denominator_value())
+    gap_orders(around_q, around_p, scale, at_q, q.denominator_value(), at_p, p.denominator_value())
   }
 
   // These name the two tables that leave no doubt.

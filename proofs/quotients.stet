@@ -3,7 +3,7 @@
 part of cyclotomic
 
 spec fn is_whole_in(plane: Plane, point: Point) -> Bool {
-  point.order == plane.order() and point.parts() == 1
+  point.order == plane.order() and point.denominator_value() == 1
 }
 
 spec fn is_same_ratio(plane: Plane, a: Point, b: Point, top: Point, bottom: Point) -> Bool {
@@ -176,27 +176,32 @@ proof fn factors_cancel(
   require top.order == plane.order(), quotient.order == plane.order()
   require every k in 0..degree { divisor.amount(k) * factor == b.amount(k) }
   require every k in 0..degree {
-    quotient.has_ratio(k, top.amount(k) * b.parts(), bottom * factor * a.parts())
+    quotient.has_ratio(
+      k,
+      top.amount(k) * b.denominator_value(),
+      bottom * factor * a.denominator_value(),
+    )
   }
 
   claim if is_ratio {
     every k in 0..degree {
-      plane.product(quotient, b, k) * a.parts() == a.amount(k) * (quotient.parts() * b.parts())
+      plane.product(quotient, b, k) * a.denominator_value()
+        == a.amount(k) * (quotient.denominator_value() * b.denominator_value())
     }
   }
 
   if not is_ratio { return }
   products_commute(plane, top, b)
-  (scale, parts) = (bottom * factor, quotient.parts() * b.parts())
+  (scale, denominators) = (bottom * factor, quotient.denominator_value() * b.denominator_value())
   prove every k in 0..degree {
-    plane.product(quotient, b, k) * a.parts() == a.amount(k) * parts
+    plane.product(quotient, b, k) * a.denominator_value() == a.amount(k) * denominators
   } by {
     in_proportion(
       degree,
       i => quotient.amount(i),
-      scale * a.parts(),
+      scale * a.denominator_value(),
       i => top.amount(i),
-      parts,
+      denominators,
       i => plane.turned(b, i, k),
     )
     in_proportion(
@@ -210,11 +215,11 @@ proof fn factors_cancel(
     prove plane.product(top, b, k) == a.amount(k) * scale
     ratios_chain(
       plane.product(quotient, b, k),
-      parts,
+      denominators,
       plane.product(top, b, k),
-      scale * a.parts(),
+      scale * a.denominator_value(),
       a.amount(k),
-      a.parts(),
+      a.denominator_value(),
     )
   }
 }

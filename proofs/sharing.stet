@@ -3,7 +3,7 @@
 part of point
 
 internal proof fn Point.only_expansion_cancels(self, factor: Int, times: Int) {
-  require divides(factor, times * @parts())
+  require divides(factor, times * @denominator_value())
   require every k in 0..@count() { divides(factor, times * @amount(k)) }
 
   claim divides(factor, times)
@@ -15,10 +15,10 @@ proof fn multiple_cancels_within(point: Point, times: Int, top: Point) {
   require top.order == point.order
   require every k in 0..point.count() { top.amount(k) == point.amount(k) * times }
 
-  claim top.cancels_within(point.parts(), times)
+  claim top.cancels_within(point.denominator_value(), times)
 
   prove every factor: Factor {
-    if top.cancels(factor.value, point.parts()) { divides(factor.value, times) }
+    if top.cancels(factor.value, point.denominator_value()) { divides(factor.value, times) }
   } by {
     point.only_expansion_cancels(factor.value, times)
   }
@@ -35,15 +35,18 @@ proof fn sum_cancels_within_square(
 ) {
   require a.order == b.order, top.order == a.order, a_sign == 1 or a_sign == -1
   require every k in 0..a.count() {
-    top.amount(k) == a_sign * (a.amount(k) * b.parts()) + b_sign * (b.amount(k) * a.parts())
+    top.amount(k)
+      == a_sign * (a.amount(k) * b.denominator_value())
+        + b_sign * (b.amount(k) * a.denominator_value())
   }
 
-  require top.cancels(factor, a.parts() * b.parts())
+  require top.cancels(factor, a.denominator_value() * b.denominator_value())
 
-  claim divides(factor, b.parts() * b.parts())
+  claim divides(factor, b.denominator_value() * b.denominator_value())
 
-  (square, both) = (b.parts() * b.parts(), a.parts() * b.parts())
-  divides_combination(factor, b.parts(), both, 0, 0, square * a.parts())
+  (square, both) =
+    (b.denominator_value() * b.denominator_value(), a.denominator_value() * b.denominator_value())
+  divides_combination(factor, b.denominator_value(), both, 0, 0, square * a.denominator_value())
   prove every k in 0..a.count() { divides(factor, square * a.amount(k)) }
 
   a.only_expansion_cancels(factor, square)
@@ -51,24 +54,39 @@ proof fn sum_cancels_within_square(
 
 proof fn sum_cancels_within(a: Point, b: Point, sign: Int, top: Point, shared: Int) {
   require a.order == b.order, top.order == a.order, sign == 1 or sign == -1
-  require fraction.have_same_factors(shared, 0, a.parts(), b.parts())
+  require fraction.have_same_factors(shared, 0, a.denominator_value(), b.denominator_value())
   require every k in 0..a.count() {
-    top.amount(k) == a.amount(k) * b.parts() + sign * (b.amount(k) * a.parts())
+    top.amount(k)
+      == a.amount(k) * b.denominator_value() + sign * (b.amount(k) * a.denominator_value())
   }
 
-  claim top.cancels_within(a.parts() * b.parts(), shared * shared)
+  claim top.cancels_within(a.denominator_value() * b.denominator_value(), shared * shared)
 
   first = a.stored_denominator()
   prove every factor: Factor {
-    if top.cancels(factor.value, a.parts() * b.parts()) { divides(factor.value, shared * shared) }
+    if top.cancels(factor.value, a.denominator_value() * b.denominator_value()) {
+      divides(factor.value, shared * shared)
+    }
   } by {
     sum_cancels_within_square(a, 1, b, sign, top, factor.value)
     sum_cancels_within_square(b, sign, a, 1, top, factor.value)
 
     // It divides any product of two of the denominators, so each can be replaced by what they
     // share.
-    fraction.divides_times_gcd(factor.value, a.parts(), shared, first, b.parts())
-    fraction.divides_times_gcd(factor.value, b.parts(), shared, first, b.parts())
-    fraction.divides_times_gcd(factor.value, shared, shared, first, b.parts())
+    fraction.divides_times_gcd(
+      factor.value,
+      a.denominator_value(),
+      shared,
+      first,
+      b.denominator_value(),
+    )
+    fraction.divides_times_gcd(
+      factor.value,
+      b.denominator_value(),
+      shared,
+      first,
+      b.denominator_value(),
+    )
+    fraction.divides_times_gcd(factor.value, shared, shared, first, b.denominator_value())
   }
 }

@@ -30,19 +30,24 @@ internal proof fn sum_is_shifted(
   bottom: Int,
   count: Int,
 ) {
-  require is_offset(sum, point, k, width.amount(k), width.parts())
-  require width.amount(k) * bottom == count * top * width.parts()
+  require is_offset(sum, point, k, width.amount(k), width.denominator_value())
+  require width.amount(k) * bottom == count * top * width.denominator_value()
 
-  spec shift = Shift { first: point.parts() * top, second: sum.parts() * top, bottom }
+  spec shift = Shift {
+    first: point.denominator_value() * top,
+    second: sum.denominator_value() * top,
+    bottom,
+  }
+
   claim shift.takes(point.amount(k), sum.amount(k), count)
 
   ratios_chain(
     sum.amount(k),
-    sum.parts(),
-    point.amount(k) * width.parts() + width.amount(k) * point.parts(),
-    point.parts() * width.parts(),
+    sum.denominator_value(),
+    point.amount(k) * width.denominator_value() + width.amount(k) * point.denominator_value(),
+    point.denominator_value() * width.denominator_value(),
     point.amount(k) * bottom + count * shift.first,
-    point.parts() * bottom,
+    point.denominator_value() * bottom,
   )
 }
 

@@ -138,18 +138,18 @@ internal proof fn turns_add_up(
 
   if not (steps_follow_on(plane) and is_turned(plane, start, first, middle)) { return }
   prove every k in 0..plane.degree() {
-    end.has_ratio(k, plane.turned(start, first + second, k), start.parts())
+    end.has_ratio(k, plane.turned(start, first + second, k), start.denominator_value())
   } by {
     turned_twice(plane, start, first, second, k)
     in_proportion(
       plane.degree(),
       j => middle.amount(j),
-      start.parts(),
+      start.denominator_value(),
       j => plane.turned(start, first, j),
-      middle.parts(),
+      middle.denominator_value(),
       j => plane.step(second + j, k),
     )
-    prove middle.has_ratio(k, plane.turned(start, first, k), start.parts())
+    prove middle.has_ratio(k, plane.turned(start, first, k), start.denominator_value())
   }
 }
 
@@ -199,21 +199,24 @@ proof fn chord_ends_turn(
   k: Int,
   turned: Int,
 ) {
-  spec arm_top = point.amount(k) * center.parts() - center.amount(k) * point.parts()
+  spec arm_top =
+    point.amount(k) * center.denominator_value() - center.amount(k) * point.denominator_value()
 
-  require center.parts() > 1, arm.has_ratio(k, arm_top, point.parts() * center.parts())
-  require chord.has_ratio(k, turned - arm.amount(k), arm.parts())
-  require is_offset(end, point, k, chord.amount(k), chord.parts())
+  require center.denominator_value() > 1,
+    arm.has_ratio(k, arm_top, point.denominator_value() * center.denominator_value())
+  require chord.has_ratio(k, turned - arm.amount(k), arm.denominator_value())
+  require is_offset(end, point, k, chord.amount(k), chord.denominator_value())
 
-  claim is_offset(end, center, k, turned, arm.parts())
+  claim is_offset(end, center, k, turned, arm.denominator_value())
 
-  from_point = point.amount(k) * arm.parts() + (turned - arm.amount(k)) * point.parts()
-  from_center = center.amount(k) * arm.parts() + turned * center.parts()
+  from_point =
+    point.amount(k) * arm.denominator_value() + (turned - arm.amount(k)) * point.denominator_value()
+  from_center = center.amount(k) * arm.denominator_value() + turned * center.denominator_value()
   end.has_equal_ratio(
     k,
     from_point,
-    point.parts() * arm.parts(),
+    point.denominator_value() * arm.denominator_value(),
     from_center,
-    center.parts() * arm.parts(),
+    center.denominator_value() * arm.denominator_value(),
   )
 }

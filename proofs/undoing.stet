@@ -6,21 +6,23 @@ part of cyclotomic
 proof fn way_back_is_bound(
   point: Point,
   top: Point,
-  parts: Int,
+  other_denominator: Int,
   spare: Int,
   weight: fn(Int, Int) -> Int,
 ) {
-  spec times = parts * spare
+  spec times = other_denominator * spare
 
   require top.order == point.order
   require every k in 0..point.count() {
     sum_below(top.count(), i => top.amount(i) * weight(i, k)) == times * point.amount(k)
   }
 
-  claim top.cancels_within(point.parts() * parts, times)
+  claim top.cancels_within(point.denominator_value() * other_denominator, times)
 
   prove every factor: Factor {
-    if top.cancels(factor.value, point.parts() * parts) { divides(factor.value, times) }
+    if top.cancels(factor.value, point.denominator_value() * other_denominator) {
+      divides(factor.value, times)
+    }
   } by {
     prove every k in 0..point.count() { divides(factor.value, times * point.amount(k)) } by {
       fraction.divides_weighted_sum(
@@ -61,7 +63,7 @@ proof fn turn_cancels_nothing(plane: Plane, point: Point, turn: Int, moved: Poin
   require point.order == plane.order(), moved.order == plane.order()
   require every k in 0..plane.degree() { moved.amount(k) == plane.turned(point, turn, k) }
 
-  claim if steps_follow_on(plane) { moved.cancels_within(point.parts(), 1) }
+  claim if steps_follow_on(plane) { moved.cancels_within(point.denominator_value(), 1) }
 
   if not steps_follow_on(plane) { return }
   whole_turn_changes_nothing(plane, point, 0)
@@ -80,7 +82,8 @@ proof fn turn_cancels_nothing(plane: Plane, point: Point, turn: Int, moved: Poin
 
 spec fn is_inverse(plane: Plane, inverse: Point, point: Point) -> Bool {
   inverse.order == plane.order() and point.order == plane.order() and every k in 0..plane.degree() {
-    plane.product(inverse, point, k) == plane.step(0, k) * (inverse.parts() * point.parts())
+    plane.product(inverse, point, k)
+      == plane.step(0, k) * (inverse.denominator_value() * point.denominator_value())
   }
 }
 
@@ -96,9 +99,10 @@ proof fn inverse_undoes_product(
   require steps_follow_on(plane), is_inverse(plane, inverse, b), 0 <= k < plane.degree()
   require a.order == plane.order(), is_product(plane, a, b, top)
 
-  claim plane.product(top, inverse, k) == b.parts() * inverse.parts() * a.amount(k)
+  claim plane.product(top, inverse, k)
+    == b.denominator_value() * inverse.denominator_value() * a.amount(k)
 
-  (degree, times) = (plane.degree(), inverse.parts() * b.parts())
+  (degree, times) = (plane.degree(), inverse.denominator_value() * b.denominator_value())
   products_commute(plane, top, inverse)
   factor_comes_out(plane, inverse, b, a, top, k)
   prove every m in 0..degree {
@@ -121,20 +125,31 @@ proof fn product_cancels_within(plane: Plane, a: Point, b: Point, inverse: Point
   require steps_follow_on(plane), is_inverse(plane, inverse, b)
   require a.order == plane.order(), is_product(plane, a, b, top)
 
-  claim top.cancels_within(a.parts() * b.parts(), b.parts() * inverse.parts())
+  claim top.cancels_within(
+    a.denominator_value() * b.denominator_value(),
+    b.denominator_value() * inverse.denominator_value(),
+  )
 
   prove every k in 0..plane.degree() {
-    plane.product(top, inverse, k) == b.parts() * inverse.parts() * a.amount(k)
+    plane.product(top, inverse, k)
+      == b.denominator_value() * inverse.denominator_value() * a.amount(k)
   } by {
     inverse_undoes_product(plane, a, b, inverse, top, k)
   }
 
-  way_back_is_bound(a, top, b.parts(), inverse.parts(), (i, k) => plane.turned(inverse, i, k))
+  way_back_is_bound(
+    a,
+    top,
+    b.denominator_value(),
+    inverse.denominator_value(),
+    (i, k) => plane.turned(inverse, i, k),
+  )
 }
 
 spec fn is_quotient(plane: Plane, a: Point, b: Point, quotient: Point) -> Bool {
   every k in 0..plane.degree() {
-    plane.product(quotient, b, k) * a.parts() == a.amount(k) * (quotient.parts() * b.parts())
+    plane.product(quotient, b, k) * a.denominator_value()
+      == a.amount(k) * (quotient.denominator_value() * b.denominator_value())
   }
 }
 
@@ -146,7 +161,7 @@ proof fn inverse_divides(
   top: Point,
   quotient: Point,
 ) {
-  spec bottom = a.parts() * inverse.parts()
+  spec bottom = a.denominator_value() * inverse.denominator_value()
 
   require steps_follow_on(plane), is_inverse(plane, b, inverse), quotient.order == plane.order()
   require a.order == plane.order(), is_product(plane, a, inverse, top)
@@ -155,7 +170,8 @@ proof fn inverse_divides(
   claim is_quotient(plane, a, b, quotient)
 
   prove every k in 0..plane.degree() {
-    plane.product(quotient, b, k) * a.parts() == a.amount(k) * (quotient.parts() * b.parts())
+    plane.product(quotient, b, k) * a.denominator_value()
+      == a.amount(k) * (quotient.denominator_value() * b.denominator_value())
   } by {
     inverse_undoes_product(plane, a, inverse, b, top, k)
     in_proportion(
@@ -163,16 +179,16 @@ proof fn inverse_divides(
       i => quotient.amount(i),
       bottom,
       i => top.amount(i),
-      quotient.parts(),
+      quotient.denominator_value(),
       i => plane.turned(b, i, k),
     )
     ratios_chain(
       plane.product(quotient, b, k),
-      quotient.parts(),
+      quotient.denominator_value(),
       plane.product(top, b, k),
       bottom,
-      a.amount(k) * b.parts(),
-      a.parts(),
+      a.amount(k) * b.denominator_value(),
+      a.denominator_value(),
     )
   }
 }
