@@ -141,6 +141,11 @@ spec fn Plane.is_rational_along(self, point: Point, axis: Axis) -> Bool {
     and every k in 1..@degree() { @doubled(point, axis, k) == 0 }
 }
 
+// `floor` is `top / bottom`, rounded down.
+spec fn is_floor(floor: Int, top: Int, bottom: Int) -> Bool {
+  floor * bottom <= top < (floor + 1) * bottom
+}
+
 // The coordinate is at least `index` widths of `top / bottom`, and less than one more. That's exact
 // if it's rational, and otherwise some table leaves no doubt of it.
 spec fn Plane.has_index(self, point: Point, axis: Axis, top: Int, bottom: Int, index: Int) -> Bool {

@@ -28,7 +28,7 @@ import ./cosines { Table, Truth, entry_at, table_of }
 import ./estimate { Estimate }
 import ./fraction { Factor, divides }
 import ./packed { Directions, Lanes, lane_at, lane_count }
-import ./point { equal_exactly_when_amounts_are }
+import ./point { equal_exactly_when_fractions_are }
 import ./relation { Relation }
 import ./rough { WordTable }
 import ./sums {
@@ -70,6 +70,11 @@ pub fn Plane.degree(self) -> Int {
   @relation.degree
 }
 
+// The point belongs to this plane, and its denominator is 1.
+spec fn is_whole_in(plane: Plane, point: Point) -> Bool {
+  point.order == plane.order() and point.denominator_value() == 1
+}
+
 // Coefficient k of one step in this direction.
 pub spec fn Plane.step(self, direction: Int, k: Int) -> Int { @relation.step(direction, k) }
 
@@ -87,6 +92,12 @@ pub spec fn Plane.mirrored(self, point: Point, half_steps: Int, k: Int) -> Int {
 // way.
 pub spec fn Plane.product(self, a: Point, b: Point, k: Int) -> Int {
   sum_below(a.count(), i => a.amount(i) * @turned(b, i, k))
+}
+
+// `product` is the numerator of `a` times that of `b`.
+spec fn is_product(plane: Plane, a: Point, b: Point, product: Point) -> Bool {
+  is_whole_in(plane, product)
+    and every k in 0..plane.degree() { product.amount(k) == plane.product(a, b, k) }
 }
 
 // In coefficient k, the point is `top / bottom` from the center.

@@ -3,7 +3,7 @@
 import big { Integer }
 import ./coefficient { Coefficient, value_at }
 import ./cosines { entry_at }
-import ./sums { error_is_bounded, is_within, product_error, size_of, spread, sum_below }
+import ./sums { is_within, product_error, size_of, spread, sum_below }
 
 // The true value is within `error` of `value`.
 pub data Estimate { value: Integer, error: Integer }
@@ -102,41 +102,5 @@ internal proof fn Estimate.product_is_covered(
     @error.value(),
     other.value.value(),
     other.error.value(),
-  )
-}
-
-spec fn dot(amounts: [Coefficient], entries: [Int]) -> Int {
-  sum_below(amounts.size, k => value_at(amounts, k) * (entries.get(k) else 0))
-}
-
-// Whatever the true cosines are, if each entry is within 1 of its own, a good estimate has the true
-// sum's sign. The true ones are given as fractions, with any denominator.
-pub proof fn good_estimate_has_true_sign(
-  amounts: [Coefficient],
-  entries: [Integer],
-  numerators: [Int],
-  denominator: Int,
-  bits: Size,
-) {
-  require amounts.size == entries.size, numerators.size == entries.size, denominator > 0
-  require every i in 0..entries.size {
-    -denominator <= numerators[i] - denominator * entries[i].value() <= denominator
-  }
-
-  spec estimate = Estimate.of(amounts, entries)
-  claim if estimate.is_good_to(bits) {
-    if estimate.value.sign() > 0 {
-      dot(amounts, numerators) > 0
-    } else {
-      dot(amounts, numerators) < 0
-    }
-  }
-
-  error_is_bounded(
-    amounts.size,
-    k => value_at(amounts, k),
-    k => entry_at(entries, k),
-    k => numerators.get(k) else 0,
-    denominator,
   )
 }

@@ -19,7 +19,7 @@ pub fn Plane.side(self, from: Point, to: Point, point: Point) -> Side {
   (along, toward) = (from.heading_to(to), from.heading_to(point))
   if @locate(along) is some(a) and @locate(toward) is some(b) {
     if rough.is_left_turn(a, b) is some(is_left) {
-      proof first_try_is_right(self, along, toward, a, b)
+      proof rough_side_is_right(self, along, toward, a, b)
       return if is_left { :left } else { :right }
     }
   }
@@ -111,7 +111,7 @@ fn Plane.coordinate(self, point: Point, axis: Axis, good_bits: Size) -> (Integer
     :y => point == mirrored
   }
 
-  proof equal_exactly_when_amounts_are(point, mirrored)
+  proof equal_exactly_when_fractions_are(point, mirrored)
   if is_zero { return none }
 
   var bits = @table.bits, guess = estimate_along(axis, point, @table)

@@ -79,7 +79,7 @@ fn Plane.halves_along(self, point: Point, axis: Axis) -> Coefficient? {
   claim if result is some(halves) { halves.value() == @doubled(point, axis, 0) }
 
   mirrored = @reflect(point, 0)
-  proof equal_exactly_when_amounts_are(point, mirrored)
+  proof equal_exactly_when_fractions_are(point, mirrored)
   if axis == :x { return point.add(mirrored).as_number() }
   if point == mirrored { return Coefficient(0) }
 

@@ -23,7 +23,7 @@ inline fn Plane.precedence(self, along: Point, apart: Point) -> Precedence {
   if @locate(along) is some(a) and @locate(apart) is some(b) {
     // A vector points forward if a quarter turn leaves it pointing left.
     if rough.is_left_turn(a, b.quarter_turned()) is some(is_forward) {
-      proof first_look_is_right(self, along, apart, a, b)
+      proof rough_precedence_is_right(self, along, apart, a, b)
       return if is_forward { :before } else { :after }
     }
   }

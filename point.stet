@@ -378,7 +378,7 @@ internal fn Point.as_number(self) -> Coefficient? {
 
 // Points of one plane are `==` exactly when their coefficients over their denominators are, however
 // each was reached.
-pub proof fn equal_exactly_when_amounts_are(a: Point, b: Point) {
+pub proof fn equal_exactly_when_fractions_are(a: Point, b: Point) {
   claim (a == b)
     == (a.order == b.order and every k in 0..a.count() {
       a.amount(k) * b.denominator_value() == b.amount(k) * a.denominator_value()

@@ -26,7 +26,7 @@ pub fn rotate_by_each(plane: Plane, start: Point, turns: [Int]) -> Point {
   }
 
   proof whole_turn_changes_nothing(plane, start, turns.sum())
-  proof points.equal_exactly_when_amounts_are(point, start)
+  proof points.equal_exactly_when_fractions_are(point, start)
   point
 }
 
@@ -86,7 +86,9 @@ pub proof fn lifting_into_its_own_plane_moves_no_point(plane: Plane, point: Poin
 
   whole_turn_changes_nothing(plane, point, 0)
   prove plane.order() / point.order == 1
-  if plane.lift(point) returns some(lifted) { points.equal_exactly_when_amounts_are(lifted, point) }
+  if plane.lift(point) returns some(lifted) {
+    points.equal_exactly_when_fractions_are(lifted, point)
+  }
 }
 
 pub proof fn quotient_times_divisor_is_dividend(plane: Plane, a: Point, b: Point) {
@@ -111,7 +113,7 @@ pub proof fn quotient_times_divisor_is_dividend(plane: Plane, a: Point, b: Point
         )
       }
 
-      points.equal_exactly_when_amounts_are(product, a)
+      points.equal_exactly_when_fractions_are(product, a)
     }
   }
 }

@@ -153,7 +153,7 @@ proof fn lanes_cover(table: Table, point: Point, lanes: Lanes) {
   same_terms(point.count(), k => size_of(lane_at(lanes, k)), k => size_of(point.amount(k)))
 }
 
-proof fn first_try_is_right(
+proof fn rough_side_is_right(
   plane: Plane,
   along: Point,
   toward: Point,

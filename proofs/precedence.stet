@@ -2,7 +2,7 @@
 
 part of cyclotomic
 
-proof fn first_look_is_right(
+proof fn rough_precedence_is_right(
   plane: Plane,
   along: Point,
   apart: Point,
@@ -79,10 +79,6 @@ proof fn shortened_ruler_is_true(ruler: Ruler, x: Estimate, y: Estimate) {
     ruler.x.still_allows(x, dropped, true_coordinate(along, :x, truth), truth.denominator)
     ruler.y.still_allows(y, dropped, true_coordinate(along, :y, truth), truth.denominator)
   }
-}
-
-spec fn is_floor(floor: Int, top: Int, bottom: Int) -> Bool {
-  floor * bottom <= top < (floor + 1) * bottom
 }
 
 // The bracket holds `top / (scale * denominator)`.

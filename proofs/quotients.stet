@@ -2,21 +2,12 @@
 
 part of cyclotomic
 
-spec fn is_whole_in(plane: Plane, point: Point) -> Bool {
-  point.order == plane.order() and point.denominator_value() == 1
-}
-
 spec fn is_same_ratio(plane: Plane, a: Point, b: Point, top: Point, bottom: Point) -> Bool {
   is_whole_in(plane, top)
     and is_whole_in(plane, bottom)
     and if steps_follow_on(plane) {
       every k in 0..plane.degree() { plane.product(b, top, k) == plane.product(a, bottom, k) }
     }
-}
-
-spec fn is_product(plane: Plane, a: Point, b: Point, product: Point) -> Bool {
-  is_whole_in(plane, product)
-    and every k in 0..plane.degree() { product.amount(k) == plane.product(a, b, k) }
 }
 
 proof fn products_commute(plane: Plane, a: Point, b: Point) {
