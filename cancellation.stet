@@ -11,16 +11,6 @@ inline fn Plane.is_long(self, point: Point) -> Bool {
   point.denominator_bits() > 512 + 8 * @order()
 }
 
-// This is true of every plane, but that isn't proved, and lowest terms are proved in every order.
-fn Plane.closes_turn(self) -> Bool {
-  claim if result { steps_follow_on(self) }
-
-  last = @unit(-1)
-  if @redirect(last, direction => 1 + direction) != @unit(0) { return false }
-  proof closed_turn_follows_on(self, last)
-  true
-}
-
 // A turn can be undone, so nothing cancels.
 inline fn Plane.rotation_bound(self, point: Point) -> Coefficient {
   claim result.value() == 0 or result.value() == 1 and steps_follow_on(self)

@@ -10,6 +10,7 @@
 
 pub module
 
+part follow_on
 part division
 part cancellation
 part geometry
@@ -112,19 +113,6 @@ pub spec fn is_offset(point: Point, center: Point, k: Int, top: Int, bottom: Int
 internal spec fn is_turned(plane: Plane, start: Point, steps: Int, end: Point) -> Bool {
   every k in 0..plane.degree() {
     end.has_ratio(k, plane.turned(start, steps, k), start.denominator_value())
-  }
-}
-
-// Turning each step by one gives the next. That's so because the polynomial divides z^order - 1,
-// which isn't proved for all orders.
-internal spec fn steps_follow_on(plane: Plane) -> Bool {
-  every direction in 0..plane.order() { follows_on(plane, direction, 1) }
-}
-
-internal spec fn follows_on(plane: Plane, direction: Int, steps: Int) -> Bool {
-  every k in 0..plane.degree() {
-    sum_below(plane.degree(), i => plane.step(direction, i) * plane.step(steps + i, k))
-      == plane.step(direction + steps, k)
   }
 }
 

@@ -2,7 +2,7 @@
 
 import ./cyclotomic {
   Cell, Order, Plane, Point, Shift, is_turned, one_width_east, steps_follow_on, sum_is_shifted,
-  tables_agree, turns_add_up, unit_follows_on, whole_turn_changes_nothing,
+  tables_agree, turns_add_up, whole_turn_changes_nothing,
 }
 import ./point as points
 import ./sums { ratios_chain }
@@ -30,18 +30,6 @@ pub fn rotate_by_each(plane: Plane, start: Point, turns: [Int]) -> Point {
   point
 }
 
-fn try_every_step(plane: Plane) -> Bool {
-  claim if result { steps_follow_on(plane) }
-
-  for direction in 0..plane.order() {
-    unit = plane.unit(direction)
-    if plane.rotate(unit, 1) != plane.unit(direction + 1) { return false }
-    proof unit_follows_on(plane, direction, unit)
-  }
-
-  true
-}
-
 // To a proof, this is none if the call doesn't return.
 fn known_plane(order: Order) -> Plane? { Plane(order) }
 
@@ -54,7 +42,7 @@ type Tried { last: u32 }
 
 fn try_orders(limit: u32) -> Tried {
   var last: u32 = 0
-  while last < limit and try_every_step(Plane(last + 1)) { last += 1 }
+  while last < limit and Plane(last + 1).closes_turn() { last += 1 }
 
   Tried { last }
 }

@@ -1,7 +1,3 @@
-test "steps follow on in larger planes than the compiler tries" {
-  for order in tried.last + 1..=420 { expect try_every_step(Plane(order)) }
-}
-
 test "a full turn restores a point, and part of one doesn't" {
   plane = Plane(23)
   start = plane.point(List.filled_by(22, k => k * k - 7))

@@ -69,6 +69,11 @@ pub spec fn Relation.step(self, direction: Int, k: Int) -> Int {
   if exponent < @span { @remainder(exponent, k) } else { -@remainder(exponent - @span, k) }
 }
 
+// Coefficient k of one step, when its stored form is turned by `steps`.
+pub spec fn Relation.turned_step(self, direction: Int, steps: Int, k: Int) -> Int {
+  sum_below(@degree, i => @step(direction, i) * @step(steps + i, k))
+}
+
 // Coefficient k of the remainder that a whole polynomial leaves.
 spec fn Relation.remainder_of(self, amounts: [Coefficient], k: Int) -> Int {
   opaque

@@ -2,11 +2,6 @@
 
 part of relation
 
-// Coefficient k of one step, when its stored form is turned by one.
-pub spec fn Relation.next_step(self, direction: Int, k: Int) -> Int {
-  sum_below(@degree, i => @step(direction, i) * @step(1 + i, k))
-}
-
 proof fn remainder_shifts(relation: Relation, exponent: Int, k: Int) {
   require exponent >= 0
   decreases (exponent, relation.terms.size + 1)
@@ -65,7 +60,7 @@ proof fn step_is_remainder(relation: Relation, direction: Int, exponent: Int, si
   }
 
   claim every k in 0..relation.degree {
-    relation.next_step(direction, k) == turned_remainder(relation, exponent, k) * sign
+    relation.turned_step(direction, 1, k) == turned_remainder(relation, exponent, k) * sign
   } by {
     in_proportion(
       relation.degree,
@@ -94,9 +89,9 @@ proof fn remainder_turns(relation: Relation, exponent: Int, k: Int) {
 
 pub proof fn last_step_settles_all(relation: Relation, direction: Int, k: Int) {
   require 0 <= direction < relation.order, 0 <= k < relation.degree
-  require relation.next_step(-1, k) == relation.step(0, k)
+  require relation.turned_step(-1, 1, k) == relation.step(0, k)
 
-  claim relation.next_step(direction, k) == relation.step(direction + 1, k)
+  claim relation.turned_step(direction, 1, k) == relation.step(direction + 1, k)
 
   span = relation.span
   (exponent, sign) = if direction < span { (direction, 1) } else { (direction - span, -1) }

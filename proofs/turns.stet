@@ -19,26 +19,30 @@ internal proof fn whole_turn_changes_nothing(plane: Plane, point: Point, steps: 
   }
 }
 
-internal proof fn unit_follows_on(plane: Plane, direction: Int, unit: Point) {
-  require unit.order == plane.order()
-  require every k in 0..plane.degree() { unit.amount(k) == plane.step(direction, k) }
-  require every k in 0..plane.degree() { plane.turned(unit, 1, k) == plane.step(direction + 1, k) }
+proof fn closed_turn_follows_on(plane: Plane, last: Point) {
+  require last.order == plane.order()
+  require every k in 0..plane.degree() { last.amount(k) == plane.step(-1, k) }
+  require every k in 0..plane.degree() { plane.turned(last, 1, k) == plane.step(0, k) }
 
-  claim follows_on(plane, direction, 1)
-}
+  claim steps_follow_on(plane)
 
-// Coefficient k of one step, when its stored form is turned.
-spec fn turned_step(plane: Plane, direction: Int, steps: Int, k: Int) -> Int {
-  sum_below(plane.degree(), i => plane.step(direction, i) * plane.step(steps + i, k))
+  prove follows_on(plane, -1)
+  prove every direction in 0..plane.order() { follows_on(plane, direction) } by {
+    prove every k in 0..plane.degree() {
+      plane.relation.turned_step(direction, 1, k) == plane.step(direction + 1, k)
+    } by {
+      relation.last_step_settles_all(plane.relation, direction, k)
+    }
+  }
 }
 
 proof fn any_step_turns_by_one(plane: Plane, direction: Int, k: Int) {
   require steps_follow_on(plane), 0 <= k < plane.degree()
 
-  claim turned_step(plane, direction, 1, k) == plane.step(direction + 1, k)
+  claim plane.relation.turned_step(direction, 1, k) == plane.step(direction + 1, k)
 
   within = direction.floor_mod(plane.order())
-  prove follows_on(plane, within, 1)
+  prove follows_on(plane, within)
   prove every i in 0..plane.degree() { plane.step(within, i) == plane.step(direction, i) }
 
   plane.steps_repeat(direction, 1, k)
@@ -48,7 +52,7 @@ proof fn any_step_turns_forward(plane: Plane, direction: Int, steps: Int, k: Int
   require steps_follow_on(plane), steps >= 0, 0 <= k < plane.degree()
   decreases steps
 
-  claim turned_step(plane, direction, steps, k) == plane.step(direction + steps, k)
+  claim plane.relation.turned_step(direction, steps, k) == plane.step(direction + steps, k)
 
   degree = plane.degree()
   if steps == 0 {
@@ -62,13 +66,13 @@ proof fn any_step_turns_forward(plane: Plane, direction: Int, steps: Int, k: Int
 
   fewer = steps - 1
   prove every j in 0..degree {
-    turned_step(plane, direction, fewer, j) == plane.step(direction + fewer, j)
+    plane.relation.turned_step(direction, fewer, j) == plane.step(direction + fewer, j)
   } by {
     any_step_turns_forward(plane, direction, fewer, j)
   }
 
   prove every i in 0..degree {
-    turned_step(plane, fewer + i, 1, k) == plane.step(steps + i, k)
+    plane.relation.turned_step(fewer + i, 1, k) == plane.step(steps + i, k)
   } by {
     // This is where the steps have to follow on.
     any_step_turns_by_one(plane, fewer + i, k)
@@ -88,7 +92,7 @@ proof fn any_step_turns_forward(plane: Plane, direction: Int, steps: Int, k: Int
 proof fn any_step_turns(plane: Plane, direction: Int, steps: Int, k: Int) {
   require steps_follow_on(plane), 0 <= k < plane.degree()
 
-  claim turned_step(plane, direction, steps, k) == plane.step(direction + steps, k)
+  claim plane.relation.turned_step(direction, steps, k) == plane.step(direction + steps, k)
 
   within = steps.floor_mod(plane.order())
   any_step_turns_forward(plane, direction, within, k)
@@ -106,7 +110,7 @@ proof fn turned_twice(plane: Plane, start: Point, first: Int, second: Int, k: In
     == plane.turned(start, first + second, k)
 
   prove every i in 0..plane.degree() {
-    turned_step(plane, first + i, second, k) == plane.step(first + second + i, k)
+    plane.relation.turned_step(first + i, second, k) == plane.step(first + second + i, k)
   } by {
     any_step_turns(plane, first + i, second, k)
   }
@@ -170,14 +174,17 @@ proof fn chord_scales(plane: Plane, unit_chord: Point, steps: Int, arm: Point, k
   } by {
     any_step_turns(plane, steps, j, k)
     any_step_turns(plane, 0, j, k)
-    weighted_sums_add(
-      degree,
-      i => unit_chord.amount(i),
-      i => plane.step(steps, i),
-      -1,
-      i => plane.step(0, i),
-      i => plane.step(j + i, k),
-    )
+    prove plane.turned(unit_chord, j, k)
+        == plane.relation.turned_step(steps, j, k) - plane.relation.turned_step(0, j, k) by {
+      weighted_sums_add(
+        degree,
+        i => unit_chord.amount(i),
+        i => plane.relation.step(steps, i),
+        -1,
+        i => plane.relation.step(0, i),
+        i => plane.relation.step(j + i, k),
+      )
+    }
   }
 
   products_commute(plane, unit_chord, arm)

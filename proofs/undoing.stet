@@ -37,28 +37,6 @@ proof fn way_back_is_bound(
   }
 }
 
-proof fn turned_step_is_next(plane: Plane, direction: Int, k: Int) {
-  claim turned_step(plane, direction, 1, k) == plane.relation.next_step(direction, k)
-}
-
-proof fn closed_turn_follows_on(plane: Plane, last: Point) {
-  require last.order == plane.order()
-  require every k in 0..plane.degree() { last.amount(k) == plane.step(-1, k) }
-  require every k in 0..plane.degree() { plane.turned(last, 1, k) == plane.step(0, k) }
-
-  claim steps_follow_on(plane)
-
-  unit_follows_on(plane, -1, last)
-  prove every direction in 0..plane.order() { follows_on(plane, direction, 1) } by {
-    prove every k in 0..plane.degree() {
-      turned_step(plane, direction, 1, k) == plane.step(direction + 1, k)
-    } by {
-      turned_step_is_next(plane, -1, k)
-      relation.last_step_settles_all(plane.relation, direction, k)
-    }
-  }
-}
-
 proof fn turn_cancels_nothing(plane: Plane, point: Point, turn: Int, moved: Point) {
   require point.order == plane.order(), moved.order == plane.order()
   require every k in 0..plane.degree() { moved.amount(k) == plane.turned(point, turn, k) }
