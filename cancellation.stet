@@ -2,7 +2,7 @@
 //
 // If sums of the new coefficients give back the old ones, times some number, then any factor that
 // the new ones share with the denominator divides that number. So a way back is a bound on what
-// cancels, as `Point.over` takes it. A bound of 0 says nothing.
+// cancels, as `Point.over` takes it. With none, that searches the whole denominator.
 
 part of cyclotomic
 
@@ -12,30 +12,34 @@ inline fn Plane.is_long(self, point: Point) -> Bool {
 }
 
 // A turn can be undone, so nothing cancels.
-inline fn Plane.rotation_bound(self, point: Point) -> Coefficient {
-  claim result.value() == 0 or result.value() == 1 and steps_follow_on(self)
+inline fn Plane.rotation_bound(self, point: Point) -> Coefficient? {
+  claim if result is some(bound) { bound.value() == 1 and steps_follow_on(self) }
 
-  Coefficient(if @is_long(point) and @closes_turn() { 1 } else { 0 })
+  if @is_long(point) and @closes_turn() { Coefficient(1) } else { none }
 }
 
 // A reflection undoes itself. That isn't proved, so it's tried.
-inline fn Plane.reflection_bound(self, point: Point, turn: Size, image: Point) -> Coefficient {
+inline fn Plane.reflection_bound(self, point: Point, turn: Size, image: Point) -> Coefficient? {
   proved require point.order == @order(), image.order == @order()
 
-  claim image.cancels_within(point.denominator_value(), result.value())
+  claim if result is some(bound) {
+    image.cancels_within(point.denominator_value(), bound.value())
+  }
 
-  if not @is_long(point) { return Coefficient(0) }
-  if @redirect(image, direction => turn - direction) != point.numerator() { return Coefficient(0) }
+  if not @is_long(point) { return none }
+  if @redirect(image, direction => turn - direction) != point.numerator() { return none }
   proof way_back_is_bound(point, image, 1, 1, (i, k) => @step(turn - i, k))
   Coefficient(1)
 }
 
 // Multiplying by the short side's inverse gives back the long side, so all that can cancel is the
 // denominators of those two short points.
-inline fn Plane.product_bound(self, a: Point, b: Point, top: ProofOnly<Point>) -> Coefficient {
+inline fn Plane.product_bound(self, a: Point, b: Point, top: ProofOnly<Point>) -> Coefficient? {
   proved require a.order == @order(), b.order == @order(), is_product(self, a, b, top)
 
-  claim top.cancels_within(a.denominator_value() * b.denominator_value(), result.value())
+  claim if result is some(bound) {
+    top.cancels_within(a.denominator_value() * b.denominator_value(), bound.value())
+  }
 
   // Either side may be the short one, and the same lemma serves for both.
   if @short_inverse(b, beside: a) is some(inverse) {
@@ -49,7 +53,7 @@ inline fn Plane.product_bound(self, a: Point, b: Point, top: ProofOnly<Point>) -
     return a.common_denominator(inverse)
   }
 
-  Coefficient(0)
+  none
 }
 
 // Returns a point's inverse, if finding it is quicker than searching the other one's denominator.
@@ -61,7 +65,7 @@ inline fn Plane.short_inverse(self, point: Point, beside: Point) -> Point? {
   }
 
   is_quicker = @is_long(beside) and @is_worth_inverting(point, beside.denominator_bits())
-  if is_quicker and @closes_turn() { @quotient(@unit(0), point) } else { none }
+  if is_quicker and @closes_turn() { @div_by_conjugates(@unit(0), point) } else { none }
 }
 
 fn Plane.is_worth_inverting(self, point: Point, searched_bits: Int) -> Bool {

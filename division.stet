@@ -20,7 +20,9 @@ pub fn Plane.div(self, a: Point, b: Point) -> Point? {
     }
   }
 
-  inverse = @short_inverse(b, beside: a) else return @quotient(a, b)
+  // A long point is multiplied by a short divisor's inverse, since that has a bound on what
+  // cancels.
+  inverse = @short_inverse(b, beside: a) else return @div_by_conjugates(a, b)
   top = @numerator_product(a, inverse)
   proof products_commute(self, b, inverse)
   proof product_cancels_within(self, a, inverse, b, top)
@@ -30,8 +32,8 @@ pub fn Plane.div(self, a: Point, b: Point) -> Point? {
   ratio
 }
 
-// The same, with no bound on what cancels.
-fn Plane.quotient(self, a: Point, b: Point) -> Point? {
+// Divides any two points, and searches the whole denominator for what cancels.
+fn Plane.div_by_conjugates(self, a: Point, b: Point) -> Point? {
   proved require a.order == @order(), b.order == @order()
 
   claim (result is none) == b.is_origin()

@@ -32,17 +32,19 @@ spec fn is_in_lowest_terms(amounts: [Coefficient], denominator: Int) -> Bool {
   }
 }
 
-// Whatever cancels has to divide `bound`, so 0 is always right. But finding what two long numbers
-// share takes the square of their length, and a short bound spares that.
+// Finding what two long numbers share takes the square of their length. A short `bound` spares
+// that, and whatever cancels has to divide it.
 pub fn Fraction.new(
   amounts: [Coefficient],
   denominator: Coefficient,
-  bound: Coefficient = Coefficient(0),
+  bound: Coefficient? = none,
 ) -> Fraction {
   proved require denominator.value() > 0
-  proved require every factor: Factor {
-    if divides_all(factor.value, amounts, denominator.value()) {
-      divides(factor.value, bound.value())
+  proved require if bound is some(multiple) {
+    every factor: Factor {
+      if divides_all(factor.value, amounts, denominator.value()) {
+        divides(factor.value, multiple.value())
+      }
     }
   }
 
@@ -52,8 +54,11 @@ pub fn Fraction.new(
       == value_at(amounts, k) * result.denominator.value()
   }
 
-  common =
-    common_factor(amounts, if bound.is_zero() { denominator } else { gcd(bound, denominator) })
+  common = match bound {
+    some(multiple) => common_factor(amounts, gcd(multiple, denominator))
+    none => common_factor(amounts, denominator)
+  }
+
   (tops, bottom) = (divided(amounts, common), exact_quotient(denominator, common))
   proof no_factor_is_left(amounts, denominator.value(), common.value(), tops, bottom.value())
   Fraction { amounts: tops, denominator: bottom }

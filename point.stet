@@ -116,10 +116,12 @@ internal spec fn Point.cancels_within(self, denominator: Int, bound: Int) -> Boo
 internal inline fn Point.over(
   take self,
   denominator: Coefficient,
-  bound: Coefficient = Coefficient(0),
+  bound: Coefficient? = none,
 ) -> Point {
   proved require @denominator_value() == 1, denominator.value() > 0
-  proved require @cancels_within(denominator.value(), bound.value())
+  proved require if bound is some(multiple) {
+    @cancels_within(denominator.value(), multiple.value())
+  }
 
   claim result.order == old @order
   claim every k in 0..result.count() {
