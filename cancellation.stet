@@ -1,4 +1,7 @@
-// What can cancel when a point with a long denominator is moved or multiplied.
+// Shortcuts for a point with a long denominator, and the thresholds for taking them.
+//
+// Searching a denominator for the factors that cancel takes the square of its length. Each shortcut
+// spares that search and gives the same point, so a threshold only affects speed.
 //
 // If sums of the new coefficients give back the old ones, times some number, then any factor that
 // the new ones share with the denominator divides that number. So a way back is a bound on what
@@ -7,6 +10,8 @@
 part of cyclotomic
 
 // Returns true if searching the denominator for factors would take longer than finding a bound.
+// The numbers are rough. A search of 512 bits, or eight words, is quick in any plane. The 8 more
+// for each direction allow for checking the way back, whose sums have a place for each direction.
 inline fn Plane.is_long(self, point: Point) -> Bool {
   point.denominator_bits() > 512 + 8 * @order()
 }
@@ -77,4 +82,41 @@ fn Plane.is_worth_inverting(self, point: Point, searched_bits: Int) -> Bool {
   // as some 64 products of its own.
   inverse_bits = @degree() * rest.numerator_bits()
   inverse_bits < searched_bits / (2 + @degree() / 8)
+}
+
+// Returns true if `rotate_about` should move the point by a chord. A long center makes a long arm,
+// and adding those two is slow, so it's quicker to start from a point that's under half as long.
+inline fn Plane.is_chord_quicker(self, center: Point, point: Point) -> Bool {
+  claim if result { steps_follow_on(self) and center.denominator_value() > 1 }
+
+  @is_long(center) and 2 * point.denominator_bits() < center.denominator_bits() and @closes_turn()
+}
+
+// The same as `rotate_about`, by adding the chord that the arm sweeps.
+fn Plane.moved_by_chord(self, center: Point, point: Point, arm: Point, steps: Int) -> Point {
+  proved require steps_follow_on(self), center.denominator_value() > 1, arm.order == @order()
+  proved require every k in 0..@degree() {
+    arm.has_ratio(
+      k,
+      point.amount(k) * center.denominator_value() - center.amount(k) * point.denominator_value(),
+      point.denominator_value() * center.denominator_value(),
+    )
+  }
+
+  claim result.order == @order()
+  claim every k in 0..@degree() {
+    is_offset(result, center, k, @turned(arm, steps, k), arm.denominator_value())
+  }
+
+  unit_chord = @unit(steps).sub(@unit(0))
+  chord = @mul(unit_chord, arm)
+  end = chord.add(point)
+  prove every k in 0..@degree() {
+    is_offset(end, center, k, @turned(arm, steps, k), arm.denominator_value())
+  } by {
+    chord_scales(self, unit_chord, steps, arm, k)
+    chord_ends_turn(center, point, arm, chord, end, k, @turned(arm, steps, k))
+  }
+
+  end
 }

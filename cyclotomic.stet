@@ -266,46 +266,10 @@ pub fn Plane.rotate_about(self, center: Point, point: Point, steps: Int) -> Poin
   }
 
   arm = point.sub(center)
-
-  // A long center makes a long arm, and adding those two is slow. So this starts from the point.
-  if @is_long(center)
-      and 2 * point.denominator_bits() < center.denominator_bits()
-      and @closes_turn() {
-    return @moved_by_chord(center, point, arm, steps)
-  }
-
+  if @is_chord_quicker(center, point) { return @moved_by_chord(center, point, arm, steps) }
   moved = @rotate(arm, steps)
   end = moved.add(center)
   proof adds_offset(end, center, moved, k => @turned(arm, steps, k), arm.denominator_value())
-  end
-}
-
-// The same as `rotate_about`, by adding the chord that the arm sweeps.
-fn Plane.moved_by_chord(self, center: Point, point: Point, arm: Point, steps: Int) -> Point {
-  proved require steps_follow_on(self), center.denominator_value() > 1, arm.order == @order()
-  proved require every k in 0..@degree() {
-    arm.has_ratio(
-      k,
-      point.amount(k) * center.denominator_value() - center.amount(k) * point.denominator_value(),
-      point.denominator_value() * center.denominator_value(),
-    )
-  }
-
-  claim result.order == @order()
-  claim every k in 0..@degree() {
-    is_offset(result, center, k, @turned(arm, steps, k), arm.denominator_value())
-  }
-
-  unit_chord = @unit(steps).sub(@unit(0))
-  chord = @mul(unit_chord, arm)
-  end = chord.add(point)
-  prove every k in 0..@degree() {
-    is_offset(end, center, k, @turned(arm, steps, k), arm.denominator_value())
-  } by {
-    chord_scales(self, unit_chord, steps, arm, k)
-    chord_ends_turn(center, point, arm, chord, end, k, @turned(arm, steps, k))
-  }
-
   end
 }
 
