@@ -7,6 +7,8 @@ spec fn Plane.table_at(self, bits: Size) -> Table? {
   table_of(@relation.order, @relation.degree, bits)
 }
 
+spec fn Plane.has_table(self, table: Table) -> Bool { identical(@table_at(table.bits), table) }
+
 // A coordinate of the point's numerator, over the truth's denominator.
 spec fn true_coordinate(point: Point, axis: Axis, truth: Truth) -> Int {
   match axis {

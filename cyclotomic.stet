@@ -13,6 +13,7 @@ pub module
 part follow_on
 part division
 part cancellation
+part refining
 part geometry
 part ordering
 part crossings
@@ -47,8 +48,7 @@ pub type Plane { relation: Relation, table: Table, word_table: WordTable, direct
   claim identical(table_of(@relation.order, @relation.degree, rough.bits), @word_table.table)
   claim if @directions is some(directions) { identical(directions.relation, @relation) }
 
-// The precision of the cosines that a plane keeps. Finer ones are made for the call that needs
-// them.
+// The precision of the cosines that a plane keeps. refining.stet makes finer ones.
 const kept_bits = 256
 
 pub fn Plane.new(order: Order) -> Plane {

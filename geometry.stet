@@ -120,9 +120,8 @@ fn Plane.coordinate(self, point: Point, axis: Axis, good_bits: Size) -> (Integer
   while not guess.is_good_to(good_bits) {
     invariant @table_at(bits) is some(table) and covers(guess, table, point, axis)
 
-    // Cosines with fewer bits than the amounts have would seldom settle it.
-    bits = 2 * max(bits, guess.error.magnitude.bit_length())
-    guess = estimate_along(axis, point, Table(@relation.order, @degree(), bits))
+    finer = @finer_table(bits, guess)
+    (bits, guess) = (finer.bits, estimate_along(axis, point, finer))
   }
 
   proof good_estimate(self, point, axis, guess, bits, good_bits)

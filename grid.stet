@@ -65,8 +65,8 @@ fn Plane.cell_index(self, point: Point, axis: Axis, width: Width) -> Integer {
       return low
     }
 
-    bits = 2 * max(bits, guess.error.magnitude.bit_length())
-    guess = estimate_along(axis, point, Table(@relation.order, @degree(), bits))
+    finer = @finer_table(bits, guess)
+    (bits, guess) = (finer.bits, estimate_along(axis, point, finer))
   }
 }
 

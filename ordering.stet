@@ -87,10 +87,9 @@ fn Survey.compare(edit self, i: Size, j: Size) -> Precedence {
 
   // If these two aren't level, the pattern has finer detail than the gauges show.
   answer = @plane.precedence(@along, apart)
-  bits = 2 * @gauges[@gauges.size - 1].table.bits
-  if answer != :level and @plane.could_need(bits, @along, apart) {
-    table = Table(@plane.relation.order, @plane.degree(), bits)
-    @gauges.push(@plane.gauge(@along, table, @points))
+  bits = @gauges[@gauges.size - 1].table.bits
+  if answer != :level and @plane.could_need(2 * bits, @along, apart) {
+    @gauges.push(@plane.gauge(@along, @plane.doubled_table(bits), @points))
   }
 
   answer
@@ -165,8 +164,8 @@ fn Plane.ruler(self, along: Point, table: Table) -> Ruler {
     // The estimates are always those of the latest table.
     invariant @has_table(source), covers(x, source, along, :x), covers(y, source, along, :y)
 
-    bits = 2 * max(bits, x.error.magnitude.bit_length())
-    finer = Table(@relation.order, @degree(), bits)
+    finer = @finer_table(bits, x)
+    bits = finer.bits
     (x, y) = (estimate_along(:x, along, finer), estimate_along(:y, along, finer))
     source = proof_only(finer)
   }

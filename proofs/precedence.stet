@@ -228,8 +228,6 @@ proof fn dot_is_linear(
       - y * true_coordinate(p, :y, truth) * q.denominator_value()
 }
 
-spec fn Plane.has_table(self, table: Table) -> Bool { identical(@table_at(table.bits), table) }
-
 // The gauge measures along this direction, with this plane's cosines.
 spec fn Gauge.is_for(self, plane: Plane, along: Point) -> Bool {
   identical(@ruler.along, along) and plane.has_table(@ruler.table) and plane.has_table(@table)
