@@ -1,4 +1,12 @@
 // The order of points along a line.
+//
+// `compare_along` works from the exact difference of two points. That's too slow for every pair in
+// a sort, so `sorted_along` measures the points, and compares the measurements:
+// - A *ruler* is the sort's direction, measured in fixed point.
+// - A *bracket* is a range along a ruler that surely holds one point. A gap between two brackets
+//   settles which point is first.
+// - A *gauge* is a table of cosines, a ruler to match, and the brackets that those have given.
+// - A *survey* is the gauges of one sort, from coarse to fine. It adds finer ones as it needs them.
 
 part of cyclotomic
 
@@ -63,11 +71,29 @@ fn Survey.new(plane: Plane, take along: Point, points: [Point]) -> Survey {
   Survey { plane, along, points, gauges: [gauge] }
 }
 
+// The answer is right for the points at these two indexes.
+spec fn Survey.is_right(self, i: Size, j: Size, answer: Precedence) -> Bool {
+  if @points[i].heading_to(@points[j]) returns apart { @plane.is_precedence(@along, apart, answer) }
+}
+
 // Compares two of the points, as `compare_along` would.
 fn Survey.compare(edit self, i: Size, j: Size) -> Precedence {
-  claim if @points[i].heading_to(@points[j]) returns apart {
-    @plane.is_precedence(@along, apart, result)
-  }
+  claim @is_right(i, j, result)
+
+  if @compare_as_measured(i, j) is some(answer) { return answer }
+  apart = @points[i].heading_to(@points[j])
+  if @compare_by_finer_gauges(i, j, apart) is some(answer) { return answer }
+
+  // No gauge can tell, so they're compared exactly. If they aren't level, the pattern has finer
+  // detail than the gauges show.
+  answer = @plane.precedence(@along, apart)
+  if answer != :level { @add_finer_gauge(apart) }
+  answer
+}
+
+// Returns none unless the brackets that the two points already have settle their order.
+inline fn Survey.compare_as_measured(self, i: Size, j: Size) -> Precedence? {
+  claim if result is some(answer) { @is_right(i, j, answer) }
 
   for gauge in @gauges {
     answer = gauge.compare(i, j) else continue
@@ -75,7 +101,13 @@ fn Survey.compare(edit self, i: Size, j: Size) -> Precedence {
     return answer
   }
 
-  apart = @points[i].heading_to(@points[j])
+  none
+}
+
+// Measures both points with each finer gauge that they could need, until one settles their order.
+inline fn Survey.compare_by_finer_gauges(edit self, i: Size, j: Size, apart: Point) -> Precedence? {
+  claim if result is some(answer) { @is_right(i, j, answer) }
+
   for edit gauge in @gauges[1..] {
     if not @plane.could_need(gauge.table.bits, @along, apart) { break }
     gauge.measure(i)
@@ -85,14 +117,15 @@ fn Survey.compare(edit self, i: Size, j: Size) -> Precedence {
     return answer
   }
 
-  // If these two aren't level, the pattern has finer detail than the gauges show.
-  answer = @plane.precedence(@along, apart)
+  none
+}
+
+// Adds a gauge for later pairs to use, unless it's finer than two points this far apart could need.
+fn Survey.add_finer_gauge(edit self, apart: Point) {
   bits = @gauges[@gauges.size - 1].table.bits
-  if answer != :level and @plane.could_need(2 * bits, @along, apart) {
+  if @plane.could_need(2 * bits, @along, apart) {
     @gauges.push(@plane.gauge(@along, @plane.doubled_table(bits), @points))
   }
-
-  answer
 }
 
 // A dot product of whole vectors is 0, or else no smaller than about 2^-(degree * their bits). So
