@@ -329,6 +329,7 @@ pub fn Point.scale(self, factor: Int) -> Point {
   }
 
   top = @numerator_times(Coefficient(factor))
+  if factor == 0 { return top }
   proof multiple_cancels_within(self, factor, top)
   top.over(@stored_denominator(), bound: Coefficient(factor))
 }
