@@ -46,8 +46,8 @@ inline fn Plane.product_bound(self, a: Point, b: Point, top: ProofOnly<Point>) -
     top.cancels_within(a.denominator_value() * b.denominator_value(), bound.value())
   }
 
-  // Either side may be the short one, and the same lemma serves for both.
   if @short_inverse(b, beside: a) is some(inverse) {
+    // Either side may be the short one, and the same lemma serves for both.
     proof product_cancels_within(self, a, b, inverse, top)
     return b.common_denominator(inverse)
   }

@@ -118,6 +118,7 @@ fn Plane.coordinate(self, point: Point, axis: Axis, good_bits: Size) -> (Integer
 
   // allow(may-not-terminate): the value isn't 0, so it grows with the bits while the error stays.
   while not guess.is_good_to(good_bits) {
+    // The guess is always that of the latest table.
     invariant @table_at(bits) is some(table) and covers(guess, table, point, axis)
 
     finer = @finer_table(bits, guess)

@@ -56,6 +56,7 @@ fn Plane.cell_index(self, point: Point, axis: Axis, width: Width) -> Integer {
 
   // allow(may-not-terminate): the gap to the nearest edge grows with the bits, and the error stays.
   loop {
+    // The guess is always that of the latest table.
     invariant @table_at(bits) is some(table) and covers(guess, table, point, axis)
 
     low = width.count_in(guess.value.sub(guess.error), bits)

@@ -57,14 +57,6 @@ pub proof fn steps_follow_on_in_small_planes(order: Order) {
   claim steps_follow_on(Plane(order))
 
   prove order <= tried.last
-
-  was_tried(tried, order)
-}
-
-proof fn was_tried(orders: Tried, order: Order) {
-  require order <= orders.last
-
-  claim order_follows_on(order)
 }
 
 pub proof fn lifting_into_its_own_plane_moves_no_point(plane: Plane, point: Point) {

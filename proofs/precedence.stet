@@ -74,9 +74,10 @@ proof fn shortened_ruler_is_true(ruler: Ruler, x: Estimate, y: Estimate) {
   prove every truth: Truth {
     if ruler.table.allows(truth) { ruler.allows(truth) }
   } by {
-    // Both coordinates are divided by the same power of 2, so the direction stays.
     (along, dropped) = (ruler.along, ruler.dropped)
     ruler.x.still_allows(x, dropped, true_coordinate(along, :x, truth), truth.denominator)
+
+    // Both coordinates are divided by the same power of 2, so the direction stays.
     ruler.y.still_allows(y, dropped, true_coordinate(along, :y, truth), truth.denominator)
   }
 }
@@ -244,7 +245,6 @@ proof fn brackets_decide(plane: Plane, gauge: Gauge, i: Size, j: Size, apart: Po
   around_q = gauge.brackets[j] else return
   (ruler, along, p, q) = (gauge.ruler, gauge.ruler.along, gauge.points[i], gauge.points[j])
   (is_before, is_after) = (gauge.has_gap(i, j), gauge.has_gap(j, i))
-  prove surrounds(around_p, gauge.table, ruler, p) and surrounds(around_q, gauge.table, ruler, q)
   prove every first: Truth {
     every second: Truth {
       if ruler.table.allows(first) and gauge.table.allows(second) {

@@ -46,7 +46,11 @@ proof fn sum_cancels_within_square(
 
   (square, both) =
     (b.denominator_value() * b.denominator_value(), a.denominator_value() * b.denominator_value())
+
+  // The factor divides the expanded point's denominator.
   divides_combination(factor, b.denominator_value(), both, 0, 0, square * a.denominator_value())
+
+  // It divides each of its coefficients too.
   prove every k in 0..a.count() { divides(factor, square * a.amount(k)) }
 
   a.only_expansion_cancels(factor, square)
@@ -87,6 +91,8 @@ proof fn sum_cancels_within(a: Point, b: Point, sign: Int, top: Point, shared: I
       first,
       b.denominator_value(),
     )
+
+    // This replaces the second of the two.
     fraction.divides_times_gcd(factor.value, shared, shared, first, b.denominator_value())
   }
 }
