@@ -1,7 +1,7 @@
 import cyclotomic { Plane, Point, SegmentMeeting }
 import sim
 import tasks
-import ../helpers/hairs { small_negative, tiny }
+import ../helpers/hairs { tiny }
 import ../helpers/points { fraction }
 
 // Returns what the segment from [0, 0] to [4, 0] shares with another.

@@ -1,4 +1,3 @@
-import big { Integer }
 import cyclotomic { Plane, Point, Side }
 import parallel
 import sim
